@@ -1,0 +1,91 @@
+// Where each member stood on a motion, and the totals of that. A list of seats has one for each
+// member, in the roll's order, and a seat has room for one vote.
+
+pub type Vote = yes | no | abstain
+
+// A proxy's holder is a position on the roll.
+pub type Presence = in_person | by_proxy(holder: Size) | absent
+
+pub data Seat { region: Size, presence: Presence, vote: Vote? = none }
+  where presence != :absent or vote is none
+
+// A silent member was there, in person or by proxy, but has no valid ballot.
+pub type Stance = yes | no | abstain | silent | absent
+
+pub fn Seat.stance(self) -> Stance {
+  claim (result == :yes) == (@vote == :yes)
+  claim (result == :no) == (@vote == :no)
+  claim (result == :abstain) == (@vote == :abstain)
+  claim (result == :absent) == (@presence == :absent)
+
+  match @vote {
+    some(:yes) => :yes
+    some(:no) => :no
+    some(:abstain) => :abstain
+    none => if @presence == :absent { :absent } else { :silent }
+  }
+}
+
+// What a majority is a share of. This is how standing orders say what an abstention does.
+pub type Base = yes_and_no | yes_no_and_abstain | present | membership
+
+pub table is_in_base(base: Base, stance: Stance) -> Bool {
+  _                   | :yes or :no         => true
+  :yes_no_and_abstain | :abstain            => true
+  :present            | :abstain or :silent => true
+  :membership         | _                   => true
+  _                   | _                   => false
+}
+
+pub data Tally {
+  yes: Size = 0,
+  no: Size = 0,
+  abstain: Size = 0,
+  silent: Size = 0,
+  absent: Size = 0,
+}
+
+pub fn Tally.count(self, stance: Stance) -> Size {
+  match stance {
+    :yes => @yes
+    :no => @no
+    :abstain => @abstain
+    :silent => @silent
+    :absent => @absent
+  }
+}
+
+fn Tally.add(edit self, stance: Stance) {
+  match stance {
+    :yes => @yes += 1
+    :no => @no += 1
+    :abstain => @abstain += 1
+    :silent => @silent += 1
+    :absent => @absent += 1
+  }
+}
+
+pub fn Tally.size_of(self, base: Base) -> Size {
+  match base {
+    :yes_and_no => @yes + @no
+    :yes_no_and_abstain => @yes + @no + @abstain
+    :present => @yes + @no + @abstain + @silent
+    :membership => @yes + @no + @abstain + @silent + @absent
+  }
+}
+
+pub fn Tally.of(seats: [Seat]) -> Tally {
+  // Every member is counted once, under their own stance.
+  claim result.size_of(:membership) == seats.size
+  claim every stance in Stance.all {
+    result.count(stance) == seats.count(seat => seat.stance() == stance)
+  }
+
+  claim every base in Base.all {
+    result.size_of(base) == seats.count(seat => is_in_base(base, seat.stance()))
+  }
+
+  var tally = Tally {}
+  for seat in seats { tally.add(seat.stance()) }
+  tally
+}
