@@ -1,0 +1,37 @@
+// Short ways to write seats and requirements in tests.
+import ./counts { Majority, Quorum, Requirements }
+import ./seats { Base, Seat }
+import ./shares { Minimum, Share }
+
+// Each letter is a member: y, n and a voted yes, no and abstain, s was silent, p voted yes by
+// proxy, and - was absent. A space starts the next region.
+pub fn seats_from(letters: Str) -> List<Seat> {
+  var seats = List<Seat>(), region = 0
+  for letter in letters.bytes {
+    match letter {
+      ' ' => region += 1
+      'y' => seats.push(Seat { region, presence: :in_person, vote: :yes })
+      'n' => seats.push(Seat { region, presence: :in_person, vote: :no })
+      'a' => seats.push(Seat { region, presence: :in_person, vote: :abstain })
+      's' => seats.push(Seat { region, presence: :in_person })
+      'p' => seats.push(Seat { region, presence: :by_proxy(0), vote: :yes })
+      '-' => seats.push(Seat { region, presence: :absent })
+      else => panic("not a seat")
+    }
+  }
+
+  seats
+}
+
+pub fn minimum(text: Str) -> Minimum { Minimum.read(text) else panic("not a minimum") }
+
+pub fn majority(share: Str, base: Base = :yes_and_no) -> Majority {
+  Majority { share: Share.read(share) else panic("not a share"), base }
+}
+
+pub fn needing(share: Str, base: Base = :yes_and_no, quorum: Str = "at least 1") -> Requirements {
+  Requirements {
+    quorum: Quorum { minimum: minimum(quorum), counts_proxies: false },
+    majority: majority(share, base),
+  }
+}
