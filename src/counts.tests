@@ -1,7 +1,7 @@
-import ./fixtures { needing, seats_from }
+import ./fixtures { majority, needing, seats_from, with_regions }
 
 fn verdict(requirements: Requirements, letters: Str) -> Verdict {
-  requirements.count(seats_from(letters)).verdict
+  requirements.count(seats_from(letters), letters.count(" ") + 1).verdict
 }
 
 test "a tie fails a simple majority" {
@@ -37,7 +37,33 @@ test "proxies count toward the quorum only if the orders say so" {
 }
 
 test "the arithmetic is kept" {
-  count = needing("at least 2/3", quorum: "more than 1/2").count(seats_from("yyyypnnas--"))
+  count = needing("at least 2/3", quorum: "more than 1/2").count(seats_from("yyyypnnas--"), 1)
   expect count.quorum == Hurdle { count: 8, base: 11, needed: 6 }
   expect count.majority == Hurdle { count: 5, base: 7, needed: 5 }
+}
+
+test "a large majority fails without enough regions" {
+  requirements = with_regions(needing("more than 1/2"), "more than 1/2", majority("more than 1/2"))
+  expect verdict(requirements, "yyyyyyy yn n") == :failed
+  expect verdict(requirements, "yyyyyyy yyn n") == :carried
+}
+
+test "every region but one fails without the overall majority" {
+  requirements = with_regions(needing("more than 1/2"), "more than 1/2", majority("more than 1/2"))
+  expect verdict(requirements, "y y nnn") == :failed
+}
+
+test "a region where nobody votes counts, and gives no support" {
+  requirements = with_regions(needing("more than 1/2"), "more than 1/2", majority("at least 1/2"))
+  expect verdict(requirements, each("yy --", "yy aa")) == :failed
+}
+
+test "a region's majority has a base of its own" {
+  requirements =
+    with_regions(needing("more than 1/2"), "at least 2", majority("more than 1/2", :membership))
+  count = requirements.count(seats_from("yy- ya-"), 2)
+  expect count.majority == Hurdle { count: 3, base: 3, needed: 2 }
+  expect count.regional?.regions.map(region => region.majority)
+    == [Hurdle { count: 2, base: 3, needed: 2 }, Hurdle { count: 1, base: 3, needed: 2 }]
+  expect count.verdict == :failed
 }

@@ -1,5 +1,5 @@
 // Short ways to write seats and requirements in tests.
-import ./counts { Majority, Quorum, Requirements }
+import ./counts { Majority, Quorum, RegionalSupport, Requirements }
 import ./seats { Base, Seat }
 import ./shares { Minimum, Share }
 
@@ -33,5 +33,12 @@ pub fn needing(share: Str, base: Base = :yes_and_no, quorum: Str = "at least 1")
   Requirements {
     quorum: Quorum { minimum: minimum(quorum), counts_proxies: false },
     majority: majority(share, base),
+  }
+}
+
+pub fn with_regions(requirements: Requirements, regions: Str, within: Majority) -> Requirements {
+  Requirements {
+    ..requirements,
+    regional: RegionalSupport { regions: minimum(regions), majority: within },
   }
 }

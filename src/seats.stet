@@ -89,3 +89,24 @@ pub fn Tally.of(seats: [Seat]) -> Tally {
   for seat in seats { tally.add(seat.stance()) }
   tally
 }
+
+pub spec fn in_region(seats: [Seat], region: Int) -> [Seat] {
+  seats.filter(seat => seat.region == region)
+}
+
+// Sorts the seats into their regions, which are numbered from 0.
+pub fn by_region(seats: [Seat], region_count: Size) -> List<List<Seat>> {
+  require every seat in seats { seat.region < region_count }
+  claim result.size == region_count
+  claim every region, members in result { members == in_region(seats, region) }
+
+  var regions = List.filled(region_count, List<Seat>())
+  for at, seat in seats {
+    invariant regions.size == region_count
+    invariant every region, members in regions { members == in_region(seats[..at], region) }
+
+    regions[seat.region].push(seat)
+  }
+
+  regions
+}
