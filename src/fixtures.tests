@@ -1,5 +1,6 @@
 // Short ways to write seats and requirements in tests.
 import ./counts { Majority, Quorum, RegionalSupport, Requirements }
+import ./rolls { Entry, Roll }
 import ./seats { Base, Seat }
 import ./shares { Minimum, Share }
 
@@ -41,4 +42,11 @@ pub fn with_regions(requirements: Requirements, regions: Str, within: Majority) 
     ..requirements,
     regional: RegionalSupport { regions: minimum(regions), majority: within },
   }
+}
+
+// Ann, Bo and Cy are from the North, and Di and Ed from the South.
+pub fn small_roll() -> Roll {
+  north = ["Ann", "Bo", "Cy"].map(name => Entry { name, region: "North" })
+  south = ["Di", "Ed"].map(name => Entry { name, region: "South" })
+  Roll.new(north + south) catch _ { panic("the roll is valid") }
 }
