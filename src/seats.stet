@@ -110,3 +110,27 @@ pub fn by_region(seats: [Seat], region_count: Size) -> List<List<Seat>> {
 
   regions
 }
+
+// Returns the members who took this stance, in the roll's order.
+pub fn members_with(seats: [Seat], stance: Stance) -> List<Size> {
+  var members = List<Size>()
+  for member, seat in seats {
+    if seat.stance() == stance { members.push(member) }
+  }
+
+  members
+}
+
+// Returns the first candidates from each region, as many as that region's quota.
+pub fn fill_quotas(seats: [Seat], candidates: [Size], take quotas: List<Size>) -> List<Size> {
+  var chosen = List<Size>()
+  for member in candidates {
+    edit left = quotas[seats[member].region]
+    if left > 0 {
+      chosen.push(member)
+      left -= 1
+    }
+  }
+
+  chosen
+}
