@@ -55,7 +55,7 @@ pub fn Tally.count(self, stance: Stance) -> Size {
   }
 }
 
-fn Tally.add(edit self, stance: Stance) {
+pub fn Tally.add(edit self, stance: Stance) {
   match stance {
     :yes => @yes += 1
     :no => @no += 1
@@ -74,9 +74,11 @@ pub fn Tally.size_of(self, base: Base) -> Size {
   }
 }
 
+pub fn Tally.total(self) -> Size { @size_of(:membership) }
+
 pub fn Tally.of(seats: [Seat]) -> Tally {
   // Every member is counted once, under their own stance.
-  claim result.size_of(:membership) == seats.size
+  claim result.total() == seats.size
   claim every stance in Stance.all {
     result.count(stance) == seats.count(seat => seat.stance() == stance)
   }
