@@ -57,7 +57,9 @@ fn plans_to_win(regional: RegionalCount, within: Majority, overall_base: Base) -
     switched = switches_to_win(within, count.tally) else continue
     for n in reverse 0..wanted {
       extended = best[n].map(plan => plan.with_region(region, switched))
-      best[n + 1] = unbeaten(best[n + 1] + extended, overall_base)
+      edit plans = best[n + 1]
+      plans.append(extended)
+      drop_beaten(edit plans, overall_base)
     }
   }
 
@@ -65,15 +67,14 @@ fn plans_to_win(regional: RegionalCount, within: Majority, overall_base: Base) -
 }
 
 // Keeps a plan only if no other does as well on both its changes and its growth of the base.
-fn unbeaten(take plans: List<Plan>, base: Base) -> List<Plan> {
+fn drop_beaten(edit plans: List<Plan>, base: Base) {
   plans.sort_by(plan => (plan.switched.total(), plan.growth(base)))
-  var kept = List<Plan>()
-  for plan in take plans {
-    if kept.last() is some(last) and last.growth(base) <= plan.growth(base) { continue }
-    kept.push(plan)
-  }
-
-  kept
+  var least_growth = Int.max_value()
+  plans.retain(plan => {
+    is_better = plan.growth(base) < least_growth
+    if is_better { least_growth = plan.growth(base) }
+    is_better
+  })
 }
 
 fn Plan.growth(self, base: Base) -> Size { @switched.total() - @switched.size_of(base) }
