@@ -1,4 +1,5 @@
 // Decides a motion from its seats, and keeps the arithmetic.
+import ./attendance { ProxyRules }
 import ./seats { Base, Seat, Tally, by_region, in_region, is_in_base }
 import ./shares { Minimum, Positive, Share, meets, reaches }
 
@@ -12,7 +13,12 @@ pub data Majority { share: Share, base: Base }
 pub data RegionalSupport { regions: Minimum, majority: Majority }
 
 // What the standing orders ask of one kind of motion.
-pub data Requirements { quorum: Quorum, majority: Majority, regional: RegionalSupport? = none }
+pub data Requirements {
+  quorum: Quorum,
+  majority: Majority,
+  regional: RegionalSupport? = none,
+  proxies: ProxyRules = ProxyRules { max_held: 0 },
+}
 
 pub type Verdict = carried | failed | without_quorum
 

@@ -1,0 +1,71 @@
+// The library's main call, `rule`, which takes a motion from its paperwork to its ruling.
+import ./attendance { Attendance, Proxy, VoidProxy, gave_proxy, is_marked_present }
+import ./ballots { Ballot, Poll, RejectedBallot, chose }
+import ./counts { Count, Requirements, carries, has_quorum }
+import ./reversals { Reversal }
+import ./rolls { Roll }
+import ./seats { Seat, Stance, Vote }
+
+// What the organizers recorded for one motion. None of it has been validated.
+pub data Papers { present: List<Text>, proxies: List<Proxy> = [], ballots: List<Ballot> }
+
+// Members and regions are given by their positions on the roll. There's no reversal if no change of
+// votes would reverse the verdict.
+pub data Ruling {
+  count: Count,
+  reversal: Reversal?,
+  seats: List<Seat>,
+  strangers: List<Text>,
+  void_proxies: List<VoidProxy>,
+  rejected_ballots: List<RejectedBallot>,
+}
+
+// Whatever is invalid in the papers is set aside and listed, so this always gives a ruling.
+pub fn rule(roll: Roll, requirements: Requirements, papers: Papers) -> Ruling {
+  // Each member has one seat, and so one vote at most.
+  claim result.seats.size == roll.members.size
+  claim result.count.tally.total() == roll.members.size
+  claim every stance in Stance.all {
+    result.count.tally.count(stance) == result.seats.count(seat => seat.stance() == stance)
+  }
+
+  // Each seat is what the papers say it is.
+  claim every member, seat in result.seats {
+    seat.region == roll.members[member].region
+      and (seat.presence == :in_person) == is_marked_present(roll, papers.present, member)
+  }
+
+  claim every member, seat in result.seats {
+    if seat.presence is :by_proxy(holder) {
+      gave_proxy(roll, papers.proxies, member, holder)
+        and is_marked_present(roll, papers.present, holder)
+    }
+  }
+
+  claim every holder in 0..roll.members.size {
+    result.seats.count(seat => seat.presence is :by_proxy(each) and each == holder)
+      <= requirements.proxies.max_held
+  }
+
+  claim every member, seat in result.seats {
+    every vote in Vote.all {
+      (seat.vote == vote) == chose(vote, member, seat.presence, roll, papers.ballots)
+    }
+  }
+
+  // The verdict is the one that those seats call for.
+  claim (result.count.verdict == :without_quorum)
+    == not has_quorum(requirements.quorum, result.seats)
+  claim (result.count.verdict == :carried) == carries(requirements, result.seats, roll.regions.size)
+
+  attendance = Attendance.of(roll, requirements.proxies, papers.present, papers.proxies)
+  poll = Poll.of(roll, attendance.presences, papers.ballots)
+  Ruling {
+    count: requirements.count(poll.seats, roll.regions.size),
+    reversal: Reversal.find(requirements, poll.seats, roll.regions.size),
+    seats: poll.seats,
+    strangers: attendance.strangers,
+    void_proxies: attendance.void_proxies,
+    rejected_ballots: poll.rejected,
+  }
+}
