@@ -1,12 +1,13 @@
 // Works out who is there in person, and whose proxy stands.
+import json { Json }
 import ./rolls { Roll }
 import ./seats { Presence }
 
 // Proxies aren't allowed if `max_held` is 0.
-pub data ProxyRules { max_held: Size, same_region_only: Bool = false }
+pub data ProxyRules is Json { max_held: Size, same_region_only: Bool = false }
 
 // `member` has asked `holder` to vote for them.
-pub data Proxy { member: Text, holder: Text }
+pub data Proxy is Json { member: Text, holder: Text }
 
 pub table ProxyFault  | reason: Str {
   not_allowed         | "proxies aren't allowed on this kind of motion"

@@ -1,9 +1,10 @@
 // Validates ballots, and gives each member at most one vote.
+import json { Json }
 import ./rolls { Roll }
 import ./seats { Presence, Seat, Vote }
 
 // A ballot for `member`'s vote. They cast it themselves, unless `cast_by` names somebody else.
-pub data Ballot { member: Text, vote: Vote, cast_by: Text? = none }
+pub data Ballot is Json { member: Text, vote: Vote, cast_by: Text? = none }
 
 pub table BallotFault | reason: Str {
   unknown_member      | "the member isn't on the roll"

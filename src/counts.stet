@@ -1,4 +1,5 @@
 // Decides a motion from its seats, and keeps the arithmetic.
+import json { Json }
 import ./attendance { ProxyRules }
 import ./seats { Base, Seat, Tally, by_region, in_region, is_in_base }
 import ./shares { Minimum, Positive, Share, meets, reaches }
@@ -13,7 +14,7 @@ pub data Majority { share: Share, base: Base }
 pub data RegionalSupport { regions: Minimum, majority: Majority }
 
 // What the standing orders ask of one kind of motion.
-pub data Requirements {
+pub data Requirements is Json {
   quorum: Quorum,
   majority: Majority,
   regional: RegionalSupport? = none,

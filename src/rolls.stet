@@ -1,8 +1,9 @@
 // The membership roll. Other modules know a member or a region by its position here.
+import json { Json }
 import unicode { name_key }
 
 // One line of the roll, as the organizers write it.
-pub data Entry { name: Text, region: Text }
+pub data Entry is Json { name: Text, region: Text }
 
 pub data Member { name: Text, region: Size }
 

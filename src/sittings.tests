@@ -1,0 +1,69 @@
+import ./attendance { ProxyRules }
+import ./fixtures { majority, needing, with_regions }
+import ./seats { Tally }
+
+fn sample() -> Text {
+  [
+    `{"standing_orders": {"ordinary": {`,
+    `   "quorum": {"minimum": "at least 1", "counts_proxies": false},`,
+    `   "majority": {"share": "more than 1/2", "base": "yes_and_no"},`,
+    `   "regional": {"regions": "at least 1", "majority": {"share": "at least 1/3", "base": "present"}},`,
+    `   "proxies": {"max_held": 1}}},`,
+    ` "roll": [{"name": "Ann", "region": "North"}, {"name": "Bo", "region": "South"}],`,
+    ` "present": ["Ann"],`,
+    ` "proxies": [{"member": "Bo", "holder": "Ann"}],`,
+    ` "motions": [`,
+    `   {"title": "First", "kind": "ordinary", "present": ["Bo"], "ballots": []},`,
+    `   {"title": "Second", "kind": "ordinary", "proxies": [], "ballots": []},`,
+    `   {"title": "Third", "kind": "ordinary",`,
+    `    "ballots": [{"member": "Bo", "vote": "yes", "cast_by": "Ann"}]}]}`,
+  ].join("\n")
+}
+
+fn read_with(old_text: Str, new_text: Str) -> Sitting {
+  Sitting.from_json(sample().replace(old_text, new_text))
+}
+
+test "a motion is ruled on under the requirements of its kind" {
+  third = copy Sitting.from_json(sample()).motions[2]
+  regional =
+    with_regions(needing("more than 1/2"), "at least 1", majority("at least 1/3", :present))
+  expect third.requirements == Requirements { ..regional, proxies: ProxyRules { max_held: 1 } }
+  expect third.ruling.count.tally == Tally { yes: 1, silent: 1 }
+  expect third.ruling.count.verdict == :carried
+}
+
+test "a motion's own lists replace the sitting's, for that motion alone" {
+  presences = Sitting.from_json(sample()).motions
+    .map(motion => motion.ruling.seats.map(seat => seat.presence))
+  expect presences[0] == [:absent, :in_person]
+  expect presences[1] == [:in_person, :absent]
+  expect presences[2] == [:in_person, :by_proxy(0)]
+}
+
+test "a mistake that could change a ruling is refused" {
+  (old_text, new_text) = each(
+    (`"regional"`, `"regonal"`),
+    (`"cast_by"`, `"castby"`),
+    (`"vote": "yes"`, `"vote": "maybe"`),
+    (`"vote": "yes"`, `"vote": "yes", "vote": "no"`),
+    (`more than 1/2`, `1/2`),
+    (`at least 1/3`, `at least 1/0`),
+    (`, "base": "yes_and_no"`, ""),
+    (`, "counts_proxies": false`, ""),
+    (`"max_held": 1`, `"max_held": -1`),
+  )
+  expect read_with(old_text, new_text) fails json.Error { .. }
+}
+
+test "a kind of motion can't be defined twice" {
+  other = `"ordinary": {"quorum": {"minimum": "at least 2", "counts_proxies": true}, "majority": {"share": "at least 1/1", "base": "present"}}, `
+  expect read_with(`"ordinary": {`, other + `"ordinary": {`) fails json.Error { .. }
+}
+
+test "a motion of an unknown kind is refused" {
+  expect read_with(`"ordinary": {`, `"special": {`) fails UnknownKind {
+    title: "First",
+    kind: "ordinary",
+  }
+}
