@@ -1,0 +1,187 @@
+// Writes a ruling out so that a delegate can check it with a pencil.
+//
+// Names come from the papers, so each goes through `format_table` or `replace_control_chars`.
+// Otherwise one with a line break in it could forge a verdict.
+import printf { replace_control_chars }
+import unicode { format_table }
+import ./counts { Count, Hurdle, Majority, RegionalCount, Requirements, Verdict }
+import ./reversals { Reversal }
+import ./rolls { Roll }
+import ./rulings { Ruling }
+import ./seats { Base, Seat, Stance, Tally }
+import ./shares { Minimum, Share }
+import ./sittings { RuledMotion }
+
+table headline(verdict: Verdict) -> Str {
+  :carried        => "CARRIED"
+  :failed         => "FAILED"
+  :without_quorum => "WITHOUT QUORUM"
+}
+
+table base_words(base: Base) -> Str {
+  :yes_and_no         => "yes and no votes"
+  :yes_no_and_abstain => "votes and abstentions"
+  :present            => "those present or represented"
+  :membership         => "all members"
+}
+
+table stance_words(stance: Stance) -> Str {
+  :yes     => "yes"
+  :no      => "no"
+  :abstain => "abstained"
+  :silent  => "not voting"
+  :absent  => "absent"
+}
+
+pub fn report(roll: Roll, motion: RuledMotion, has_roll_call: Bool) -> Text {
+  ruling = motion.ruling
+  title = replace_control_chars("{motion.title} ({motion.kind})")
+  var sections: List<Text> = [
+    "{headline(ruling.count.verdict)}: {title}\n{tally_words(ruling.count.tally)}\n",
+    tests_table(motion.requirements, ruling.count),
+  ]
+  if motion.requirements.regional is some(support) and ruling.count.regional is some(regional) {
+    sections.push(regions_table(roll, support.majority, regional))
+  }
+
+  sections.push(closeness(roll, motion.requirements, ruling))
+  set_aside = set_aside_rows(ruling)
+  if not set_aside.is_empty() { sections.push("Set aside:\n" + indented(set_aside)) }
+  if has_roll_call {
+    rows =
+      List.filled_by(ruling.seats.size, member => member_row(roll, member, ruling.seats[member]))
+    sections.push("Roll call:\n" + indented(rows))
+  }
+
+  sections.join("\n")
+}
+
+fn tally_words(tally: Tally) -> Text {
+  Stance.all.map(stance => "{tally.count(stance)} {stance_words(stance)}").join(", ")
+}
+
+fn tests_table(requirements: Requirements, count: Count) -> Text {
+  quorum = requirements.quorum
+  majority = requirements.majority
+  var rows: List<List<Text>> = [
+    ["Test", "Rule", "Share", "Needed", "Had"],
+    test_row(
+      "Quorum",
+      quorum.minimum,
+      "members {attendance_words(quorum.counts_proxies)}",
+      count.quorum,
+    ),
+    test_row("Majority", :share(majority.share), base_words(majority.base), count.majority),
+  ]
+  if requirements.regional is some(support) and count.regional is some(regional) {
+    rows.push(test_row("Regions", support.regions, "regions", regional.support))
+  }
+
+  format_table(rows, [:left, :left, :left, :right, :right])
+}
+
+fn attendance_words(counts_proxies: Bool) -> Str {
+  if counts_proxies { "in person or by proxy" } else { "in person" }
+}
+
+fn test_row(name: Str, minimum: Minimum, counted: Str, hurdle: Hurdle) -> List<Text> {
+  (rule, arithmetic) = match minimum {
+    :share(share) => ("{share} of {counted}", working(share, hurdle.base))
+    :number(_) => ("{minimum} {counted}", "")
+  }
+
+  [name, rule, arithmetic, "{hurdle.needed}", "{hurdle.count}", outcome(hurdle)]
+}
+
+// Returns a line such as "2/3 of 10 = 6 2/3".
+fn working(share: Share, base: Size) -> Text {
+  exact = share.of_base(base)
+  var parts = List<Text>()
+  if exact.whole > 0 or exact.remainder == 0 { parts.push("{exact.whole}") }
+  if exact.remainder > 0 { parts.push("{exact.remainder}/{share.denominator}") }
+  "{share.numerator}/{share.denominator} of {base} = {parts.join(" ")}"
+}
+
+fn outcome(hurdle: Hurdle) -> Text {
+  if hurdle.is_cleared() { "met" } else { "short by {hurdle.needed - hurdle.count}" }
+}
+
+fn regions_table(roll: Roll, majority: Majority, regional: RegionalCount) -> Text {
+  var rows: List<List<Text>> = [
+    ["Region", "Yes", "No", "Abstained", "Not voting", "Absent", "Share", "Needed"],
+  ]
+  for region, count in regional.regions {
+    var row: List<Text> = [roll.regions[region]]
+    row.append(Stance.all.map(stance => "{count.tally.count(stance)}"))
+    row.append([
+      working(majority.share, count.majority.base),
+      "{count.majority.needed}",
+      outcome(count.majority),
+    ])
+    rows.push(row)
+  }
+
+  "A region supports it with {majority.share} of {base_words(majority.base)} there:\n"
+    + format_table(rows, [:left, :right, :right, :right, :right, :right, :left, :right])
+}
+
+fn closeness(roll: Roll, requirements: Requirements, ruling: Ruling) -> Text {
+  if ruling.reversal is some(reversal) { return reversal_words(roll, ruling.seats, reversal) }
+  if ruling.count.verdict == :failed {
+    return "No change of votes would carry it, even if all those present or represented voted yes.\n"
+  }
+
+  missing = (ruling.count.quorum.needed - ruling.count.quorum.count).with_noun(
+    "more member",
+    "more members",
+  )
+  "No change of votes would carry it. A quorum needed {missing} {attendance_words(requirements.quorum.counts_proxies)}.\n"
+}
+
+fn reversal_words(roll: Roll, seats: [Seat], reversal: Reversal) -> Text {
+  recount = reversal.recount
+  changes = reversal.members.size.with_noun("vote", "votes")
+  var tests = "majority {hurdle_words(recount.majority)}"
+  if recount.regional is some(regional) { tests += ", regions {hurdle_words(regional.support)}" }
+
+  "It would have {recount.verdict.name} with {changes} changed to {reversal.vote.name}, and no fewer. For example:\n"
+    + indented(reversal.members.map(member => member_row(roll, member, seats[member])))
+    + "That would make it {recount.tally.yes} yes to {recount.tally.no} no: {tests}.\n"
+}
+
+fn hurdle_words(hurdle: Hurdle) -> Text {
+  "{outcome(hurdle)} (had {hurdle.count}, needed {hurdle.needed})"
+}
+
+fn member_row(roll: Roll, member: Size, seat: Seat) -> List<Text> {
+  var row: List<Text> = [
+    roll.members[member].name,
+    roll.regions[seat.region],
+    stance_words(seat.stance()),
+  ]
+  if seat.presence is :by_proxy(holder) { row.push("proxy held by {roll.members[holder].name}") }
+  row
+}
+
+fn set_aside_rows(ruling: Ruling) -> List<List<Text>> {
+  var rows = List<List<Text>>()
+  for name in ruling.strangers {
+    rows.push(["attendance of {name}", "the name isn't on the roll"])
+  }
+
+  for void in ruling.void_proxies {
+    rows.push(["proxy from {void.proxy.member} to {void.proxy.holder}", void.fault.reason])
+  }
+
+  for rejected in ruling.rejected_ballots {
+    ballot = rejected.ballot
+    caster = if ballot.cast_by is some(name) { ", cast by {name}" } else { "" }
+    rows.push(["ballot of {ballot.member} ({ballot.vote.name}{caster})", rejected.fault.reason])
+  }
+
+  rows
+}
+
+fn indented(rows: [List<Text>]) -> Text {
+  format_table(rows, []).lines().map(line => "  {line}\n").join("")
+}
