@@ -131,22 +131,24 @@ fn closeness(roll: Roll, requirements: Requirements, ruling: Ruling) -> Text {
     return "No change of votes would carry it, even if all those present or represented voted yes.\n"
   }
 
-  missing = (ruling.count.quorum.needed - ruling.count.quorum.count).with_noun(
-    "more member",
-    "more members",
-  )
+  missing = number_of(ruling.count.quorum.needed - ruling.count.quorum.count, "more member")
   "No change of votes would carry it. A quorum needed {missing} {attendance_words(requirements.quorum.counts_proxies)}.\n"
 }
 
 fn reversal_words(roll: Roll, seats: [Seat], reversal: Reversal) -> Text {
   recount = reversal.recount
-  changes = reversal.members.size.with_noun("vote", "votes")
+  changes = number_of(reversal.members.size, "vote")
   var tests = "majority {hurdle_words(recount.majority)}"
   if recount.regional is some(regional) { tests += ", regions {hurdle_words(regional.support)}" }
 
   "It would have {recount.verdict.name} with {changes} changed to {reversal.vote.name}, and no fewer. For example:\n"
     + indented(reversal.members.map(member => member_row(roll, member, seats[member])))
     + "That would make it {recount.tally.yes} yes to {recount.tally.no} no: {tests}.\n"
+}
+
+// Unlike `with_noun`, this puts no commas in the number, so that it matches the tables.
+fn number_of(count: Int, noun: Str) -> Text {
+  if count == 1 { "1 {noun}" } else { "{count} {noun}s" }
 }
 
 fn hurdle_words(hurdle: Hurdle) -> Text {

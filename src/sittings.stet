@@ -44,8 +44,8 @@ pub fn Sitting.from_json(source: [u8]) -> Sitting {
     requirements = file.standing_orders.get(motion.kind)
       else fail UnknownKind { title: motion.title, kind: motion.kind }
     papers = Papers {
-      present: motion.present else file.present,
-      proxies: motion.proxies else file.proxies,
+      present: motion.present else copy file.present,
+      proxies: motion.proxies else copy file.proxies,
       ballots: motion.ballots,
     }
 
