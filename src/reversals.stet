@@ -1,6 +1,6 @@
 // The vote changes that would reverse a verdict. The searches only propose them, and a recount
 // here decides whether they do.
-import ./counts { Count, Requirements, carries, has_quorum }
+import ./counts { Count, Requirements, carries }
 import ./defeat { fewest_to_defeat }
 import ./rescue { fewest_to_carry }
 import ./seats { Seat, Vote }
@@ -8,7 +8,7 @@ import ./seats { Seat, Vote }
 // If `members` had all voted `vote`, the count would have been `recount`.
 pub data Reversal { members: List<Size>, vote: Vote, recount: Count }
 
-// The seats if these members had voted this way. It's no different for a member who was absent.
+// The seats if these members had voted this way. An absent member still has no vote.
 fn revote(seats: [Seat], members: Set<Size>, vote: Vote) -> List<Seat> {
   claim result.size == seats.size
   claim every member, seat in result {
@@ -25,6 +25,13 @@ fn revote(seats: [Seat], members: Set<Size>, vote: Vote) -> List<Seat> {
 }
 
 fn with_full_support(seats: [Seat]) -> List<Seat> {
+  claim result.size == seats.size
+  claim every member, seat in result {
+    seat.region == seats[member].region
+      and seat.presence == seats[member].presence
+      and (seat.presence == :absent or seat.vote == :yes)
+  }
+
   seats.map(seat => if seat.presence == :absent { seat } else { Seat { ..seat, vote: :yes } })
 }
 

@@ -20,6 +20,10 @@ pub data Ruling {
   rejected_ballots: List<RejectedBallot>,
 }
 
+spec fn proxies_held(seats: [Seat], holder: Int) -> Int {
+  seats.count(seat => seat.presence is :by_proxy(each) and each == holder)
+}
+
 // Whatever is invalid in the papers is set aside and listed, so this always gives a ruling.
 pub fn rule(roll: Roll, requirements: Requirements, papers: Papers) -> Ruling {
   // Each member has one seat, and so one vote at most.
@@ -39,12 +43,24 @@ pub fn rule(roll: Roll, requirements: Requirements, papers: Papers) -> Ruling {
     if seat.presence is :by_proxy(holder) {
       gave_proxy(roll, papers.proxies, member, holder)
         and is_marked_present(roll, papers.present, holder)
+        and (not requirements.proxies.same_region_only
+          or seat.region == roll.members[holder].region)
     }
   }
 
   claim every holder in 0..roll.members.size {
-    result.seats.count(seat => seat.presence is :by_proxy(each) and each == holder)
-      <= requirements.proxies.max_held
+    proxies_held(result.seats, holder) <= requirements.proxies.max_held
+  }
+
+  claim every proxy in papers.proxies {
+    if roll.find(proxy.member) is some(member)
+        and roll.find(proxy.holder) is some(holder)
+        and result.seats[member].presence == :absent
+        and result.seats[holder].presence == :in_person
+        and (not requirements.proxies.same_region_only
+          or roll.members[member].region == roll.members[holder].region) {
+      proxies_held(result.seats, holder) >= requirements.proxies.max_held
+    }
   }
 
   claim every member, seat in result.seats {
