@@ -16,3 +16,18 @@ SPEC.md leaves these to the standing orders but doesn't say what the orders may 
 4. Majorities are compared as exact fractions, with abstentions treated as the standing orders direct.
 5. A motion that has a quorum carries exactly when it has its majority and the support of enough regions.
 6. The vote changes in a ruling would really reverse it, and no fewer would.
+
+## Other rules
+- A share is never met by nobody. A motion or a region where everybody abstains fails, though 0 is "at least 2/3" of 0.
+- A share of 0, or one that can't be reached, such as "more than 1/1", is refused. A fixed number that's larger than the roll or the number of regions is accepted, and is never met.
+- Members' names and regions match whatever their case, the spaces around them, or how an accent was typed. Kinds of motion have to match exactly.
+- The regions are those that the roll names.
+- The whole file is refused for an unknown or repeated field, an unknown vote or kind of motion, a blank name or region on the roll, or a member who is on it twice.
+- A name in the attendance that isn't on the roll, a void proxy and an invalid ballot are set aside and listed with the reason, and the motion is still ruled on.
+- A ballot doesn't mark its member present. One from somebody who isn't marked present is set aside.
+- A member who is present in person votes for themselves, and their proxy is void.
+- A proxy's holder has to be present in person, so a proxy can't be passed on.
+- A proxy vote counts in the region of the member who gave it.
+- A member's repeated ballots count once if they agree.
+- A reversal changes only the votes of members who were present or represented, including those who didn't vote. If they couldn't have carried the motion, the ruling says so.
+- Where several reversals are equally small, one is shown. Among members who are equally useful to it, it names those who come first on the roll.

@@ -1,0 +1,29 @@
+// Rules on one motion through the library, with no file.
+import /src/ballots { Ballot }
+import /src/counts { Majority, Quorum, Requirements }
+import /src/rolls { Entry, Roll }
+import /src/rulings { Papers, rule }
+import /src/shares { Share }
+
+fn main() {
+  roll = Roll.new(["Ann", "Bo", "Cy"].map(name => Entry { name, region: "North" }))
+  requirements = Requirements {
+    quorum: Quorum { minimum: :number(2), counts_proxies: false },
+    majority: Majority {
+      share: Share { comparison: :at_least, numerator: 2, denominator: 3 },
+      base: :membership,
+    },
+  }
+
+  papers = Papers {
+    present: ["Ann", "Bo"],
+    ballots: [Ballot { member: "Ann", vote: :yes }, Ballot { member: "Bo", vote: :abstain }],
+  }
+
+  ruling = rule(roll, requirements, papers)
+  Console.print("The verdict is: {ruling.count.verdict.name}")
+  if ruling.reversal is some(reversal) {
+    names = reversal.members.map(member => roll.members[member].name).join(", ")
+    Console.print("It would be reversed by a {reversal.vote.name} from: {names}")
+  }
+}
