@@ -79,7 +79,6 @@ fn gather_marks(roll: Roll, presences: [Presence], ballots: [Ballot]) -> List<Ma
 
   var marks = List.filled(presences.size, Marks.blank)
   for at, ballot in ballots {
-    invariant marks.size == presences.size
     invariant every member, mark in marks {
       describes(mark, member, presences[member], roll, ballots[..at])
     }

@@ -104,7 +104,6 @@ pub fn by_region(seats: [Seat], region_count: Size) -> List<List<Seat>> {
 
   var regions = List.filled(region_count, List<Seat>())
   for at, seat in seats {
-    invariant regions.size == region_count
     invariant every region, members in regions { members == in_region(seats[..at], region) }
 
     regions[seat.region].push(seat)
