@@ -18,8 +18,17 @@ test "a region is the same however it's capitalized" {
   ]
 }
 
+test "a region is the same however it's spaced or accented, and keeps its first spelling" {
+  other = each("Île", "ÎLE", "\u{a0}île\t", "I\u{302}le")
+  roll = roll_of([("Ann", " Île "), ("Bo", "Ile"), ("Cy", other)])
+  expect roll.regions == ["Île", "Ile"]
+  expect roll.members.map(member => member.region) == [0, 1, 0]
+}
+
 test "a roll with a repeat or a blank is refused" {
   expect roll_of([("Ann", "North"), ("ann", "South")]) fails :listed_twice("ann")
   expect roll_of([("Ann", "North"), (" ", "South")]) fails :blank_name(1)
   expect roll_of([("Ann", "")]) fails :blank_region("Ann")
+  expect roll_of([("Ann", "\u{a0}")]) fails :blank_region("Ann")
+  expect roll_of([("Zoë", "North"), (" zoe\u{308}", "North")]) fails :listed_twice("zoe\u{308}")
 }
