@@ -1,7 +1,7 @@
 // Decides a motion from its seats, and keeps the arithmetic.
 import json { Json }
 import ./attendance { ProxyRules }
-import ./seats { Base, Seat, Tally, by_region, in_region, is_in_base }
+import ./seats { Base, Seat, Tally, by_region, in_region, is_in_base, is_tally_of }
 import ./shares { Minimum, Positive, Share, meets, reaches }
 
 // The quorum's share is of the whole roll.
@@ -42,21 +42,32 @@ pub data Count {
   regional: RegionalCount?,
 }
 
-pub spec fn has_quorum(quorum: Quorum, seats: [Seat]) -> Bool {
+pub spec fn attending(quorum: Quorum, seats: [Seat]) -> Int {
   in_person = seats.count(seat => seat.presence == :in_person)
   represented = seats.count(seat => seat.presence != :absent)
-  meets(quorum.minimum, if quorum.counts_proxies { represented } else { in_person }, seats.size)
+  if quorum.counts_proxies { represented } else { in_person }
+}
+
+pub spec fn yes_votes(seats: [Seat]) -> Int { seats.count(seat => seat.vote == :yes) }
+
+pub spec fn base_size(base: Base, seats: [Seat]) -> Int {
+  seats.count(seat => is_in_base(base, seat.stance()))
+}
+
+pub spec fn has_quorum(quorum: Quorum, seats: [Seat]) -> Bool {
+  meets(quorum.minimum, attending(quorum, seats), seats.size)
 }
 
 pub spec fn has_majority(majority: Majority, seats: [Seat]) -> Bool {
-  base = seats.count(seat => is_in_base(majority.base, seat.stance()))
-  reaches(majority.share, seats.count(seat => seat.vote == :yes), base)
+  reaches(majority.share, yes_votes(seats), base_size(majority.base, seats))
+}
+
+pub spec fn regions_won(majority: Majority, seats: [Seat], region_count: Size) -> Int {
+  range_list(0, region_count).count(region => has_majority(majority, in_region(seats, region)))
 }
 
 pub spec fn has_regions(support: RegionalSupport, seats: [Seat], region_count: Size) -> Bool {
-  won = range_list(0, region_count)
-    .count(region => has_majority(support.majority, in_region(seats, region)))
-  meets(support.regions, won, region_count)
+  meets(support.regions, regions_won(support.majority, seats, region_count), region_count)
 }
 
 pub spec fn carries(requirements: Requirements, seats: [Seat], region_count: Size) -> Bool {
@@ -69,7 +80,64 @@ pub spec fn carries(requirements: Requirements, seats: [Seat], region_count: Siz
     }
 }
 
+// Whether the hurdle shows this count and base, and the least count that would meet the minimum.
+pub spec fn shows(hurdle: Hurdle, minimum: Minimum, count: Int, base: Int) -> Bool {
+  hurdle.count == count
+    and hurdle.base == base
+    and meets(minimum, hurdle.needed, base)
+    and not meets(minimum, hurdle.needed - 1, base)
+}
+
+pub spec fn shows_majority(hurdle: Hurdle, majority: Majority, seats: [Seat]) -> Bool {
+  shows(hurdle, :share(majority.share), yes_votes(seats), base_size(majority.base, seats))
+}
+
+pub spec fn shows_regions(
+  regional: RegionalCount,
+  support: RegionalSupport,
+  seats: [Seat],
+  region_count: Size,
+) -> Bool {
+  won = regions_won(support.majority, seats, region_count)
+  shows(regional.support, support.regions, won, region_count)
+    and regional.regions.size == region_count
+    and every region, count in regional.regions {
+      is_tally_of(count.tally, in_region(seats, region))
+        and shows_majority(count.majority, support.majority, in_region(seats, region))
+    }
+}
+
+// Whether the verdict, and every figure that a delegate can check, is right for these seats.
+pub spec fn is_count_of(
+  count: Count,
+  requirements: Requirements,
+  seats: [Seat],
+  region_count: Size,
+) -> Bool {
+  quorum = requirements.quorum
+  (count.verdict == :without_quorum) == not has_quorum(quorum, seats)
+    and (count.verdict == :carried) == carries(requirements, seats, region_count)
+    and is_tally_of(count.tally, seats)
+    and shows(count.quorum, quorum.minimum, attending(quorum, seats), seats.size)
+    and shows_majority(count.majority, requirements.majority, seats)
+    and if requirements.regional is some(support) {
+      count.regional is some(regional) and shows_regions(regional, support, seats, region_count)
+    } else {
+      count.regional is none
+    }
+}
+
+// Whether the verdict is the one that a reader would reach from each "met" and "short by".
+pub spec fn follows_from_hurdles(count: Count) -> Bool {
+  has_support = if count.regional is some(regional) { regional.support.is_cleared() } else { true }
+
+  (count.verdict == :without_quorum) == not count.quorum.is_cleared()
+    and (count.verdict == :carried)
+      == (count.quorum.is_cleared() and count.majority.is_cleared() and has_support)
+}
+
 fn Quorum.hurdle(self, seats: [Seat]) -> Hurdle {
+  claim shows(result, @minimum, attending(self, seats), seats.size)
   claim result.is_cleared() == has_quorum(self, seats)
 
   count = if @counts_proxies {
@@ -82,6 +150,7 @@ fn Quorum.hurdle(self, seats: [Seat]) -> Hurdle {
 }
 
 pub fn Majority.hurdle(self, tally: Tally) -> Hurdle {
+  claim shows(result, :share(@share), tally.yes, tally.size_of(@base))
   claim result.is_cleared() == reaches(@share, tally.yes, tally.size_of(@base))
 
   base = tally.size_of(@base)
@@ -89,6 +158,7 @@ pub fn Majority.hurdle(self, tally: Tally) -> Hurdle {
 }
 
 fn Majority.count_region(self, members: [Seat]) -> RegionCount {
+  claim is_tally_of(result.tally, members) and shows_majority(result.majority, self, members)
   claim result.majority.is_cleared() == has_majority(self, members)
 
   tally = Tally.of(members)
@@ -96,6 +166,7 @@ fn Majority.count_region(self, members: [Seat]) -> RegionCount {
 }
 
 fn RegionalSupport.count(self, seats: [Seat], region_count: Size) -> RegionalCount {
+  claim shows_regions(result, self, seats, region_count)
   claim result.support.is_cleared() == has_regions(self, seats, region_count)
 
   regions = by_region(seats, region_count).map(members => @majority.count_region(members))
@@ -105,6 +176,8 @@ fn RegionalSupport.count(self, seats: [Seat], region_count: Size) -> RegionalCou
 }
 
 pub fn Requirements.count(self, seats: [Seat], region_count: Size) -> Count {
+  claim is_count_of(result, self, seats, region_count)
+  claim follows_from_hurdles(result)
   claim (result.verdict == :without_quorum) == not has_quorum(@quorum, seats)
   claim (result.verdict == :carried) == carries(self, seats, region_count)
 

@@ -1,7 +1,7 @@
 // The library's main call, `rule`, which takes a motion from its paperwork to its ruling.
 import ./attendance { Attendance, Proxy, VoidProxy, gave_proxy, is_marked_present }
 import ./ballots { Ballot, Poll, RejectedBallot, chose }
-import ./counts { Count, Requirements, carries, has_quorum }
+import ./counts { Count, Requirements, carries, follows_from_hurdles, has_quorum, is_count_of }
 import ./reversals { Reversal }
 import ./rolls { Roll }
 import ./seats { Seat, Stance, Vote }
@@ -73,6 +73,10 @@ pub fn rule(roll: Roll, requirements: Requirements, papers: Papers) -> Ruling {
   claim (result.count.verdict == :without_quorum)
     == not has_quorum(requirements.quorum, result.seats)
   claim (result.count.verdict == :carried) == carries(requirements, result.seats, roll.regions.size)
+
+  // So is each figure of the arithmetic, and the figures lead to that verdict.
+  claim is_count_of(result.count, requirements, result.seats, roll.regions.size)
+  claim follows_from_hurdles(result.count)
 
   attendance = Attendance.of(roll, requirements.proxies, papers.present, papers.proxies)
   poll = Poll.of(roll, attendance.presences, papers.ballots)

@@ -76,9 +76,18 @@ pub fn Tally.size_of(self, base: Base) -> Size {
 
 pub fn Tally.total(self) -> Size { @size_of(:membership) }
 
+pub spec fn is_tally_of(tally: Tally, seats: [Seat]) -> Bool {
+  tally.yes == seats.count(seat => seat.stance() == :yes)
+    and tally.no == seats.count(seat => seat.stance() == :no)
+    and tally.abstain == seats.count(seat => seat.stance() == :abstain)
+    and tally.silent == seats.count(seat => seat.stance() == :silent)
+    and tally.absent == seats.count(seat => seat.stance() == :absent)
+}
+
 pub fn Tally.of(seats: [Seat]) -> Tally {
   // Every member is counted once, under their own stance.
   claim result.total() == seats.size
+  claim is_tally_of(result, seats)
   claim every stance in Stance.all {
     result.count(stance) == seats.count(seat => seat.stance() == stance)
   }
