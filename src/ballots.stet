@@ -45,6 +45,31 @@ pub spec fn chose(
     }
 }
 
+// Why a ballot is set aside, or none if it's the one that counts for its member.
+spec fn fault_of(ballot: Ballot, earlier: [Ballot], roll: Roll, seats: [Seat]) -> BallotFault? {
+  member = roll.find(ballot.member) else return :unknown_member
+  seat = seats.get(member) else return :unknown_member
+  if not speaks_for(ballot, member, seat.presence, roll) {
+    is_own = if ballot.cast_by is some(name) { roll.find(name) == member } else { true }
+    return if is_own { :not_present } else { :no_proxy }
+  }
+
+  if seat.vote != ballot.vote { return :conflicting }
+  if has_spoken(member, seat.presence, roll, earlier) { :repeated } else { none }
+}
+
+spec fn has_spoken(member: Int, presence: Presence, roll: Roll, ballots: [Ballot]) -> Bool {
+  any ballot in ballots { speaks_for(ballot, member, presence, roll) }
+}
+
+// The ballots that aren't the vote in a seat, in their order and with the reasons.
+pub spec fn uncounted(ballots: [Ballot], roll: Roll, seats: [Seat]) -> [RejectedBallot] {
+  ballot = ballots.last() else return []
+  earlier = ballots[..ballots.size - 1]
+  fault = fault_of(ballot, earlier, roll, seats) else return uncounted(earlier, roll, seats)
+  uncounted(earlier, roll, seats) + [RejectedBallot { ballot, fault }]
+}
+
 // What a member's proper ballots say.
 type Marks = blank | agreed(Vote) | conflicting
 
@@ -61,6 +86,11 @@ pub fn Poll.of(roll: Roll, presences: [Presence], ballots: [Ballot]) -> Poll {
     }
   }
 
+  claim result.rejected == uncounted(ballots, roll, result.seats)
+
+  // No ballot is lost, and none is both counted and set aside.
+  claim result.seats.count(seat => seat.vote is not none) + result.rejected.size == ballots.size
+
   marks = gather_marks(roll, presences, ballots)
   seats = List.filled_by(roll.members.size, member => Seat {
     region: roll.members[member].region,
@@ -68,7 +98,7 @@ pub fn Poll.of(roll: Roll, presences: [Presence], ballots: [Ballot]) -> Poll {
     vote: if marks[member] is :agreed(vote) { vote } else { none },
   })
 
-  Poll { seats, rejected: list_rejected(roll, presences, ballots, marks) }
+  Poll { seats, rejected: list_rejected(roll, presences, ballots, seats) }
 }
 
 // Only proper ballots are gathered, so a forged one can't spoil a member's own.
@@ -113,22 +143,46 @@ fn list_rejected(
   roll: Roll,
   presences: [Presence],
   ballots: [Ballot],
-  marks: [Marks],
+  seats: [Seat],
 ) -> List<RejectedBallot> {
-  var rejected = List<RejectedBallot>(), counted = Set<Size>()
-  for ballot in ballots {
+  proved require seats.size == roll.members.size and presences.size == seats.size
+  proved require every member, seat in seats {
+    seat.presence == presences[member]
+      and if seat.vote is some(vote) {
+        chose(vote, member, seat.presence, roll, ballots)
+      } else {
+        true
+      }
+  }
+
+  claim result == uncounted(ballots, roll, seats)
+  claim seats.count(seat => seat.vote is not none) + result.size == ballots.size
+
+  var rejected = List<RejectedBallot>(), is_counted = List.filled(seats.size, false)
+  for at, ballot in ballots {
+    invariant rejected == uncounted(ballots[..at], roll, seats)
+    invariant is_counted.count(each => each) + rejected.size == at
+    invariant every member, seat in seats {
+      is_counted[member]
+        == (seat.vote is not none and has_spoken(member, seat.presence, roll, ballots[..at]))
+    }
+
     member = validate(ballot, roll, presences) catch fault {
       rejected.push(RejectedBallot { ballot, fault })
       continue
     }
 
-    if marks[member] == :conflicting {
+    // A member with a proper ballot has no vote only if their ballots disagree.
+    if seats[member].vote is none {
       rejected.push(RejectedBallot { ballot, fault: :conflicting })
-    } else if not counted.add(member) {
+    } else if is_counted[member] {
       rejected.push(RejectedBallot { ballot, fault: :repeated })
+    } else {
+      is_counted[member] = true
     }
   }
 
+  prove is_counted == seats.map(seat => seat.vote is not none)
   rejected
 }
 

@@ -1,6 +1,6 @@
 // The library's main call, `rule`, which takes a motion from its paperwork to its ruling.
 import ./attendance { Attendance, Proxy, VoidProxy, gave_proxy, is_marked_present }
-import ./ballots { Ballot, Poll, RejectedBallot, chose }
+import ./ballots { Ballot, Poll, RejectedBallot, chose, uncounted }
 import ./counts { Count, Requirements, carries, follows_from_hurdles, has_quorum, is_count_of }
 import ./reversals { Reversal }
 import ./rolls { Roll }
@@ -68,6 +68,11 @@ pub fn rule(roll: Roll, requirements: Requirements, papers: Papers) -> Ruling {
       (seat.vote == vote) == chose(vote, member, seat.presence, roll, papers.ballots)
     }
   }
+
+  // Each ballot is either the vote in a seat, or is listed with the reason that it isn't.
+  claim result.rejected_ballots == uncounted(papers.ballots, roll, result.seats)
+  claim result.seats.count(seat => seat.vote is not none) + result.rejected_ballots.size
+    == papers.ballots.size
 
   // The verdict is the one that those seats call for.
   claim (result.count.verdict == :without_quorum)
