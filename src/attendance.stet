@@ -46,6 +46,67 @@ pub spec fn held_by(presences: [Presence], holder: Int) -> Int {
   presences.count(presence => presence is :by_proxy(each) and each == holder)
 }
 
+// Why a proxy is void, given who is already present or represented, or none if it stands.
+spec fn fault_of(
+  proxy: Proxy,
+  roll: Roll,
+  rules: ProxyRules,
+  presences: [Presence],
+) -> ProxyFault? {
+  if rules.max_held == 0 { return :not_allowed }
+  member = roll.find(proxy.member) else return :unknown_member
+  holder = roll.find(proxy.holder) else return :unknown_holder
+  if presences.get(member) == :in_person { return :member_present }
+  if presences.get(member) != :absent { return :already_represented }
+  if presences.get(holder) != :in_person { return :holder_absent }
+  if rules.same_region_only and roll.members[member].region != roll.members[holder].region {
+    return :other_region
+  }
+
+  if held_by(presences, holder) >= rules.max_held { :holder_full } else { none }
+}
+
+// Who is present or represented, once each of these proxies has been considered in turn.
+pub spec fn presences_after(
+  proxies: [Proxy],
+  roll: Roll,
+  rules: ProxyRules,
+  present: [Text],
+) -> [Presence] {
+  claim result.size == roll.members.size
+
+  proxy = proxies.last()
+    else return range_list(0, roll.members.size)
+      .map(member => if is_marked_present(roll, present, member) {
+        Presence.in_person
+      } else {
+        Presence.absent
+      })
+
+  before = presences_after(proxies[..proxies.size - 1], roll, rules, present)
+  if fault_of(proxy, roll, rules, before) is none
+      and roll.find(proxy.member) is some(member)
+      and roll.find(proxy.holder) is some(holder) {
+    before.with_item_at(member, :by_proxy(holder))
+  } else {
+    before
+  }
+}
+
+// The proxies that didn't stand when their turn came, in their order and with the reasons.
+pub spec fn voided(
+  proxies: [Proxy],
+  roll: Roll,
+  rules: ProxyRules,
+  present: [Text],
+) -> [VoidProxy] {
+  proxy = proxies.last() else return []
+  earlier = proxies[..proxies.size - 1]
+  fault = fault_of(proxy, roll, rules, presences_after(earlier, roll, rules, present))
+    else return voided(earlier, roll, rules, present)
+  voided(earlier, roll, rules, present) + [VoidProxy { proxy, fault }]
+}
+
 // Proxies are taken in the order of the list, so the earlier of two that clash stands.
 pub fn Attendance.of(
   roll: Roll,
@@ -82,8 +143,21 @@ pub fn Attendance.of(
     }
   }
 
+  claim result.presences == presences_after(proxies, roll, rules, present)
+  claim result.void_proxies == voided(proxies, roll, rules, present)
+  claim result.strangers == present.filter(name => roll.find(name) is none)
+
+  // No proxy is lost, and none both stands and is listed as void.
+  claim result.presences.count(presence => presence is :by_proxy(_)) + result.void_proxies.size
+    == proxies.size
+
   var presences = List.filled(roll.members.size, Presence.absent), strangers = List<Text>()
-  for name in present {
+  for at, name in present {
+    invariant strangers == present[..at].filter(each => roll.find(each) is none)
+    invariant every member, presence in presences {
+      (presence == :in_person) == is_marked_present(roll, present[..at], member)
+    }
+
     invariant every presence in presences { presence is not :by_proxy(_) }
 
     if roll.find(name) is some(member) {
@@ -94,7 +168,10 @@ pub fn Attendance.of(
   }
 
   var held = List.filled(roll.members.size, Size(0)), void_proxies = List<VoidProxy>()
-  for proxy in proxies {
+  for at, proxy in proxies {
+    invariant presences == presences_after(proxies[..at], roll, rules, present)
+    invariant void_proxies == voided(proxies[..at], roll, rules, present)
+    invariant presences.count(presence => presence is :by_proxy(_)) + void_proxies.size == at
     invariant every holder, count in held {
       count == held_by(presences, holder) and count <= rules.max_held
     }

@@ -1,5 +1,7 @@
 // The library's main call, `rule`, which takes a motion from its paperwork to its ruling.
-import ./attendance { Attendance, Proxy, VoidProxy, gave_proxy, is_marked_present }
+import ./attendance {
+  Attendance, Proxy, VoidProxy, gave_proxy, is_marked_present, presences_after, voided,
+}
 import ./ballots { Ballot, Poll, RejectedBallot, chose, uncounted }
 import ./counts { Count, Requirements, carries, follows_from_hurdles, has_quorum, is_count_of }
 import ./reversals { Reversal }
@@ -62,6 +64,14 @@ pub fn rule(roll: Roll, requirements: Requirements, papers: Papers) -> Ruling {
       proxies_held(result.seats, holder) >= requirements.proxies.max_held
     }
   }
+
+  // The first usable proxy stands, and each of the others is listed with the reason that it's void.
+  claim result.seats.map(seat => seat.presence)
+    == presences_after(papers.proxies, roll, requirements.proxies, papers.present)
+  claim result.void_proxies == voided(papers.proxies, roll, requirements.proxies, papers.present)
+  claim result.seats.count(seat => seat.presence is :by_proxy(_)) + result.void_proxies.size
+    == papers.proxies.size
+  claim result.strangers == papers.present.filter(name => roll.find(name) is none)
 
   claim every member, seat in result.seats {
     every vote in Vote.all {
