@@ -3,11 +3,12 @@
 // Only a change from yes to no is considered. It takes away a yes and leaves every base as it was,
 // so no other change costs a motion more.
 import ./counts { Count, Hurdle, RegionalCount }
-import ./seats { Seat, fill_quotas, members_with }
+import ./seats { Seat, can_change_to, fill_quotas, is_in_roll_order, members_with }
 
 // Returns the members, in the roll's order. `count` is the count of these seats.
 pub fn fewest_to_defeat(seats: [Seat], count: Count) -> List<Size> {
   require count.verdict == :carried
+  claim is_in_roll_order(result) and can_change_to(:no, result, seats)
 
   supporters = members_with(seats, :yes)
   overall = losses_to_miss(count.majority)

@@ -5,7 +5,9 @@
 // base also makes that base larger. So the regions that are cheapest to win aren't always the best,
 // and the search keeps every choice of regions that could turn out to be.
 import ./counts { Count, Majority, RegionalCount, Requirements }
-import ./seats { Base, Seat, Stance, Tally, fill_quotas, members_with }
+import ./seats {
+  Base, Seat, Stance, Tally, can_change_to, fill_quotas, is_in_roll_order, members_with,
+}
 
 // Who can change to yes, most useful first. A base that has one of these has all the earlier ones.
 const persuadable: List<Stance> = [:no, :abstain, :silent]
@@ -20,6 +22,9 @@ type Chain = end | link(region: Size, switches: Size, rest: Frozen<Chain>)
 // is the count of these seats.
 pub fn fewest_to_carry(requirements: Requirements, seats: [Seat], count: Count) -> List<Size>? {
   require count.verdict == :failed
+  claim if result is some(members) {
+    is_in_roll_order(members) and can_change_to(:yes, members, seats)
+  }
 
   var plans: List<Plan> = [Plan {}]
   if requirements.regional is some(support) and count.regional is some(regional) {
@@ -40,7 +45,8 @@ pub fn fewest_to_carry(requirements: Requirements, seats: [Seat], count: Count) 
   }
 
   others = candidates.filter(member => not chosen.has(member))
-  (chosen.keys() + others[..extra]).sorted()
+  chosen.extend(others[..extra])
+  chosen.keys().sorted()
 }
 
 // Returns the ways to win just enough more regions, apart from those that another way beats.

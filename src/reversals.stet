@@ -1,15 +1,49 @@
 // The vote changes that would reverse a verdict. The searches only propose them, and a recount
 // here decides whether they do.
-import ./counts { Count, Requirements, carries }
+import ./counts { Count, Requirements, carries, follows_from_hurdles, is_count_of }
 import ./defeat { fewest_to_defeat }
 import ./rescue { fewest_to_carry }
-import ./seats { Seat, Vote }
+import ./seats { Seat, Vote, can_change_to, is_in_roll_order }
 
 // If `members` had all voted `vote`, the count would have been `recount`.
 pub data Reversal { members: List<Size>, vote: Vote, recount: Count }
 
 // The seats if these members had voted this way. An absent member still has no vote.
-fn revote(seats: [Seat], members: Set<Size>, vote: Vote) -> List<Seat> {
+pub spec fn revoted(seats: [Seat], members: [Size], vote: Vote) -> [Seat] {
+  range_list(0, seats.size).map(member => {
+    seat = seats[member]
+    is_changed = seat.presence != :absent and any named in members { named == member }
+    Seat {
+      region: seat.region,
+      presence: seat.presence,
+      vote: if is_changed { vote } else { seat.vote },
+    }
+  })
+}
+
+// Whether each named member really could have changed their vote, and the recount is what would
+// have come of it: a carried motion fails by changes to no, and a failed one carries by changes to
+// yes.
+pub spec fn is_reversal_of(
+  reversal: Reversal,
+  requirements: Requirements,
+  seats: [Seat],
+  region_count: Size,
+) -> Bool {
+  changed = revoted(seats, reversal.members, reversal.vote)
+  is_in_roll_order(reversal.members)
+    and can_change_to(reversal.vote, reversal.members, seats)
+    and is_count_of(reversal.recount, requirements, changed, region_count)
+    and follows_from_hurdles(reversal.recount)
+    and if carries(requirements, seats, region_count) {
+      reversal.vote == :no and reversal.recount.verdict == :failed
+    } else {
+      reversal.vote == :yes and reversal.recount.verdict == :carried
+    }
+}
+
+fn revote(seats: [Seat], members: [Size], vote: Vote) -> List<Seat> {
+  claim result == revoted(seats, members, vote)
   claim result.size == seats.size
   claim every member, seat in result {
     seat.region == seats[member].region
@@ -18,9 +52,10 @@ fn revote(seats: [Seat], members: Set<Size>, vote: Vote) -> List<Seat> {
         == if members.has(member) and seat.presence != :absent { vote } else { seats[member].vote }
   }
 
+  named = Set.of(members)
   List.filled_by(seats.size, member => {
     seat = seats[member]
-    if members.has(member) and seat.presence != :absent { Seat { ..seat, vote } } else { seat }
+    if named.has(member) and seat.presence != :absent { Seat { ..seat, vote } } else { seat }
   })
 }
 
@@ -37,8 +72,9 @@ fn with_full_support(seats: [Seat]) -> List<Seat> {
 
 // Returns a smallest set of changes, or none if no change of votes would reverse the verdict.
 pub fn Reversal.find(requirements: Requirements, seats: [Seat], region_count: Size) -> Reversal? {
+  claim if result is some(reversal) { is_reversal_of(reversal, requirements, seats, region_count) }
   claim if result is some(reversal) {
-    carries(requirements, revote(seats, Set.of(reversal.members), reversal.vote), region_count)
+    carries(requirements, revoted(seats, reversal.members, reversal.vote), region_count)
       != carries(requirements, seats, region_count)
   }
 
@@ -61,7 +97,7 @@ pub fn Reversal.find(requirements: Requirements, seats: [Seat], region_count: Si
     fewest_to_carry(requirements, seats, count) else panic("full support would carry it")
   }
 
-  recount = requirements.count(revote(seats, Set.of(members), vote), region_count)
+  recount = requirements.count(revote(seats, members, vote), region_count)
   if (recount.verdict == :carried) == carried { panic("the changes don't reverse the verdict") }
   Reversal { members, vote, recount }
 }

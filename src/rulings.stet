@@ -4,7 +4,7 @@ import ./attendance {
 }
 import ./ballots { Ballot, Poll, RejectedBallot, chose, uncounted }
 import ./counts { Count, Requirements, carries, follows_from_hurdles, has_quorum, is_count_of }
-import ./reversals { Reversal }
+import ./reversals { Reversal, is_reversal_of }
 import ./rolls { Roll }
 import ./seats { Seat, Stance, Vote }
 
@@ -92,6 +92,10 @@ pub fn rule(roll: Roll, requirements: Requirements, papers: Papers) -> Ruling {
   // So is each figure of the arithmetic, and the figures lead to that verdict.
   claim is_count_of(result.count, requirements, result.seats, roll.regions.size)
   claim follows_from_hurdles(result.count)
+
+  claim if result.reversal is some(reversal) {
+    is_reversal_of(reversal, requirements, result.seats, roll.regions.size)
+  }
 
   attendance = Attendance.of(roll, requirements.proxies, papers.present, papers.proxies)
   poll = Poll.of(roll, attendance.presences, papers.ballots)

@@ -121,10 +121,29 @@ pub fn by_region(seats: [Seat], region_count: Size) -> List<List<Seat>> {
   regions
 }
 
+// Whether these members are in the roll's order, with nobody named twice.
+pub spec fn is_in_roll_order(members: [Size]) -> Bool {
+  every later in 0..members.size {
+    every earlier in 0..later { members[earlier] < members[later] }
+  }
+}
+
+// Whether each of these members was present or represented, and didn't already vote this way.
+pub spec fn can_change_to(vote: Vote, members: [Size], seats: [Seat]) -> Bool {
+  every member in members {
+    member < seats.size and seats[member].presence != :absent and seats[member].vote != vote
+  }
+}
+
 // Returns the members who took this stance, in the roll's order.
 pub fn members_with(seats: [Seat], stance: Stance) -> List<Size> {
+  claim is_in_roll_order(result)
+  claim every member in result { member < seats.size and seats[member].stance() == stance }
+
   var members = List<Size>()
   for member, seat in seats {
+    invariant every earlier in members { earlier < member }
+
     if seat.stance() == stance { members.push(member) }
   }
 
@@ -133,8 +152,14 @@ pub fn members_with(seats: [Seat], stance: Stance) -> List<Size> {
 
 // Returns the first candidates from each region, as many as that region's quota.
 pub fn fill_quotas(seats: [Seat], candidates: [Size], take quotas: List<Size>) -> List<Size> {
+  claim every member in result { candidates.has(member) }
+  claim if is_in_roll_order(candidates) { is_in_roll_order(result) }
+
   var chosen = List<Size>()
-  for member in candidates {
+  for at, member in candidates {
+    invariant every earlier in chosen { candidates[..at].has(earlier) }
+    invariant if is_in_roll_order(candidates) { is_in_roll_order(chosen) }
+
     edit left = quotas[seats[member].region]
     if left > 0 {
       chosen.push(member)
