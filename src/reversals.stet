@@ -1,5 +1,6 @@
 // The vote changes that would reverse a verdict. The searches only propose them, and a recount
 // here decides whether they do.
+import ./changes { differs_only_in_votes, full_support_carries }
 import ./counts { Count, Requirements, carries, follows_from_hurdles, is_count_of }
 import ./defeat { fewest_to_defeat }
 import ./rescue { fewest_to_carry }
@@ -40,6 +41,13 @@ pub spec fn is_reversal_of(
     } else {
       reversal.vote == :yes and reversal.recount.verdict == :carried
     }
+}
+
+// Whether the motion would be lost however those present or represented had voted.
+pub spec fn is_out_of_reach(requirements: Requirements, seats: [Seat], region_count: Size) -> Bool {
+  every other: List<Seat> {
+    if differs_only_in_votes(seats, other) { not carries(requirements, other, region_count) }
+  }
 }
 
 fn revote(seats: [Seat], members: [Size], vote: Vote) -> List<Seat> {
@@ -83,10 +91,18 @@ pub fn Reversal.find(requirements: Requirements, seats: [Seat], region_count: Si
       and not carries(requirements, with_full_support(seats), region_count)
   }
 
+  claim (result is none) == is_out_of_reach(requirements, seats, region_count)
+
   count = requirements.count(seats, region_count)
   carried = count.verdict == :carried
   if not carried
       and requirements.count(with_full_support(seats), region_count).verdict != :carried {
+    prove every other: List<Seat> {
+      if differs_only_in_votes(seats, other) { not carries(requirements, other, region_count) }
+    } by {
+      full_support_carries(requirements, other, with_full_support(seats), region_count)
+    }
+
     return none
   }
 

@@ -4,7 +4,7 @@ import ./attendance {
 }
 import ./ballots { Ballot, Poll, RejectedBallot, chose, uncounted }
 import ./counts { Count, Requirements, carries, follows_from_hurdles, has_quorum, is_count_of }
-import ./reversals { Reversal, is_reversal_of }
+import ./reversals { Reversal, is_out_of_reach, is_reversal_of }
 import ./rolls { Roll }
 import ./seats { Seat, Stance, Vote }
 
@@ -93,6 +93,8 @@ pub fn rule(roll: Roll, requirements: Requirements, papers: Papers) -> Ruling {
   claim is_count_of(result.count, requirements, result.seats, roll.regions.size)
   claim follows_from_hurdles(result.count)
 
+  // There is a reversal whenever one is possible, and it's a real one.
+  claim (result.reversal is none) == is_out_of_reach(requirements, result.seats, roll.regions.size)
   claim if result.reversal is some(reversal) {
     is_reversal_of(reversal, requirements, result.seats, roll.regions.size)
   }
