@@ -13,6 +13,18 @@ pub spec fn differs_only_in_votes(seats: [Seat], other: [Seat]) -> Bool {
   }
 }
 
+// The seats of the members who voted differently in `other`, as they were in `seats`.
+pub spec fn changed_seats(seats: [Seat], other: [Seat]) -> [Seat] {
+  claim if seats.size == other.size {
+    result.size == range_list(0, seats.size).count(at => seats[at].vote != other[at].vote)
+  }
+
+  seat = seats.last() else return []
+  changed = other.last() else return []
+  earlier = changed_seats(seats[..seats.size - 1], other[..other.size - 1])
+  if seat.vote != changed.vote { earlier + [seat] } else { earlier }
+}
+
 pub spec fn has_full_support(seats: [Seat]) -> Bool {
   every seat in seats { seat.presence == :absent or seat.vote == :yes }
 }
@@ -40,6 +52,17 @@ pub proof fn regions_differ_only_in_votes(seats: [Seat], other: [Seat], region: 
   if seats.size > 0 {
     last = seats.size - 1
     regions_differ_only_in_votes(seats[..last], other[..last], region)
+  }
+}
+
+pub proof fn changes_split_by_region(seats: [Seat], other: [Seat], region: Int) {
+  require differs_only_in_votes(seats, other)
+  claim changed_seats(in_region(seats, region), in_region(other, region))
+    == in_region(changed_seats(seats, other), region)
+
+  if seats.size > 0 {
+    last = seats.size - 1
+    changes_split_by_region(seats[..last], other[..last], region)
   }
 }
 

@@ -1,8 +1,8 @@
 // The vote changes that would reverse a verdict. The searches only propose them, and a recount
 // here decides whether they do.
-import ./changes { differs_only_in_votes, full_support_carries }
+import ./changes { changed_seats, differs_only_in_votes, full_support_carries }
 import ./counts { Count, Requirements, carries, follows_from_hurdles, is_count_of }
-import ./defeat { fewest_to_defeat }
+import ./defeat { fewest_to_defeat, no_fewer_defeat }
 import ./rescue { fewest_to_carry }
 import ./seats { Seat, Vote, can_change_to, is_in_roll_order }
 
@@ -50,6 +50,20 @@ pub spec fn is_out_of_reach(requirements: Requirements, seats: [Seat], region_co
   }
 }
 
+// Whether the outcome stands if fewer than `changes` members vote differently, in whatever way.
+pub spec fn takes_at_least(
+  changes: Int,
+  requirements: Requirements,
+  seats: [Seat],
+  region_count: Size,
+) -> Bool {
+  every other: List<Seat> {
+    if differs_only_in_votes(seats, other) and changed_seats(seats, other).size < changes {
+      carries(requirements, other, region_count) == carries(requirements, seats, region_count)
+    }
+  }
+}
+
 fn revote(seats: [Seat], members: [Size], vote: Vote) -> List<Seat> {
   claim result == revoted(seats, members, vote)
   claim result.size == seats.size
@@ -93,6 +107,10 @@ pub fn Reversal.find(requirements: Requirements, seats: [Seat], region_count: Si
 
   claim (result is none) == is_out_of_reach(requirements, seats, region_count)
 
+  claim if result is some(reversal) and reversal.vote == :no {
+    takes_at_least(reversal.members.size, requirements, seats, region_count)
+  }
+
   count = requirements.count(seats, region_count)
   carried = count.verdict == :carried
   if not carried
@@ -111,6 +129,16 @@ pub fn Reversal.find(requirements: Requirements, seats: [Seat], region_count: Si
     fewest_to_defeat(seats, count)
   } else {
     fewest_to_carry(requirements, seats, count) else panic("full support would carry it")
+  }
+
+  prove every other: List<Seat> {
+    if carried
+        and differs_only_in_votes(seats, other)
+        and changed_seats(seats, other).size < members.size {
+      carries(requirements, other, region_count)
+    }
+  } by {
+    no_fewer_defeat(requirements, count, seats, other, region_count, members.size)
   }
 
   recount = requirements.count(revote(seats, members, vote), region_count)

@@ -154,11 +154,13 @@ pub fn members_with(seats: [Seat], stance: Stance) -> List<Size> {
 pub fn fill_quotas(seats: [Seat], candidates: [Size], take quotas: List<Size>) -> List<Size> {
   claim every member in result { candidates.has(member) }
   claim if is_in_roll_order(candidates) { is_in_roll_order(result) }
+  claim result.size <= (old quotas).sum()
 
   var chosen = List<Size>()
   for at, member in candidates {
     invariant every earlier in chosen { candidates[..at].has(earlier) }
     invariant if is_in_roll_order(candidates) { is_in_roll_order(chosen) }
+    invariant chosen.size + quotas.sum() == (old quotas).sum()
 
     edit left = quotas[seats[member].region]
     if left > 0 {
