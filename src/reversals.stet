@@ -3,7 +3,7 @@
 import ./changes { changed_seats, differs_only_in_votes, full_support_carries }
 import ./counts { Count, Requirements, carries, follows_from_hurdles, is_count_of }
 import ./defeat { fewest_to_defeat, no_fewer_defeat }
-import ./rescue { fewest_to_carry }
+import ./rescue { fewest_to_carry, no_fewer_carry }
 import ./seats { Seat, Vote, can_change_to, is_in_roll_order }
 
 // If `members` had all voted `vote`, the count would have been `recount`.
@@ -107,7 +107,7 @@ pub fn Reversal.find(requirements: Requirements, seats: [Seat], region_count: Si
 
   claim (result is none) == is_out_of_reach(requirements, seats, region_count)
 
-  claim if result is some(reversal) and reversal.vote == :no {
+  claim if result is some(reversal) {
     takes_at_least(reversal.members.size, requirements, seats, region_count)
   }
 
@@ -139,6 +139,16 @@ pub fn Reversal.find(requirements: Requirements, seats: [Seat], region_count: Si
     }
   } by {
     no_fewer_defeat(requirements, count, seats, other, region_count, members.size)
+  }
+
+  prove every other: List<Seat> {
+    if not carried
+        and differs_only_in_votes(seats, other)
+        and changed_seats(seats, other).size < members.size {
+      not carries(requirements, other, region_count)
+    }
+  } by {
+    no_fewer_carry(requirements, count, seats, other, region_count, members.size)
   }
 
   recount = requirements.count(revote(seats, members, vote), region_count)

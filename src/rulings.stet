@@ -4,7 +4,7 @@ import ./attendance {
 }
 import ./ballots { Ballot, Poll, RejectedBallot, chose, uncounted }
 import ./counts { Count, Requirements, carries, follows_from_hurdles, has_quorum, is_count_of }
-import ./reversals { Reversal, is_out_of_reach, is_reversal_of }
+import ./reversals { Reversal, is_out_of_reach, is_reversal_of, takes_at_least }
 import ./rolls { Roll }
 import ./seats { Seat, Stance, Vote }
 
@@ -97,6 +97,11 @@ pub fn rule(roll: Roll, requirements: Requirements, papers: Papers) -> Ruling {
   claim (result.reversal is none) == is_out_of_reach(requirements, result.seats, roll.regions.size)
   claim if result.reversal is some(reversal) {
     is_reversal_of(reversal, requirements, result.seats, roll.regions.size)
+  }
+
+  // No smaller set of changes, of any kind, would reverse the verdict.
+  claim if result.reversal is some(reversal) {
+    takes_at_least(reversal.members.size, requirements, result.seats, roll.regions.size)
   }
 
   attendance = Attendance.of(roll, requirements.proxies, papers.present, papers.proxies)
