@@ -2,6 +2,7 @@ import random
 import ./counts { Majority }
 import ./fixtures { majority, needing, seats_from, with_regions }
 import ./seats { Base, Tally }
+import ./shares { Minimum, Positive, Share }
 
 test "a reversal comes with its recount" {
   reversal =
@@ -26,15 +27,19 @@ fn model_wins(rule: Majority, seats: [Seat]) -> Bool {
     :membership => seats.size
   }
 
-  lead = yes * rule.share.denominator - base * rule.share.numerator
-  yes > 0 and (lead > 0 or (lead == 0 and rule.share.comparison == :at_least))
+  model_reaches(rule.share, yes, base)
 }
 
-// These worlds all have a quorum, and give their regions as a number.
+fn model_reaches(share: Share, count: Int, base: Int) -> Bool {
+  lead = count * share.denominator - base * share.numerator
+  count > 0 and (lead > 0 or (lead == 0 and share.comparison == :at_least))
+}
+
+// These worlds all have a quorum.
 data World {
   overall: Majority,
   within: Majority,
-  regions_needed: Int,
+  regions_needed: Minimum?,
   region_count: Size,
   seats: List<Seat>,
 }
@@ -45,7 +50,11 @@ fn World.carries(self) -> Bool {
     if model_wins(@within, @seats.filter(seat => seat.region == region)) { won += 1 }
   }
 
-  model_wins(@overall, @seats) and won >= @regions_needed
+  model_wins(@overall, @seats) and match @regions_needed {
+    some(:share(share)) => model_reaches(share, won, @region_count)
+    some(:number(number)) => won >= number
+    none => true
+  }
 }
 
 // Whether changing at most `budget` of the members from `first` on, each to any of `options`, can
@@ -67,12 +76,16 @@ fn World.can_reach(edit self, wanted: Bool, options: [Vote?], budget: Int, first
   false
 }
 
-fn World.check_reversal(take self, tries_every_vote: Bool) {
+fn World.reversal(self) -> Reversal? {
   var requirements = Requirements { ..needing("more than 1/2"), majority: @overall }
-  if @regions_needed > 0 {
-    requirements = with_regions(requirements, "at least {@regions_needed}", @within)
+  if @regions_needed is some(regions) {
+    requirements = with_regions(requirements, "{regions}", @within)
   }
 
+  Reversal.find(requirements, @seats, @region_count)
+}
+
+fn World.check_reversal(take self, tries_every_vote: Bool) {
   carried = @carries()
   options: List<Vote?> = if tries_every_vote {
     [:yes, :no, :abstain, none]
@@ -82,7 +95,7 @@ fn World.check_reversal(take self, tries_every_vote: Bool) {
     [:yes]
   }
 
-  reversal = Reversal.find(requirements, @seats, @region_count) else {
+  reversal = @reversal() else {
     expect not @can_reach(not carried, options, @seats.size)
     return
   }
@@ -118,10 +131,15 @@ fn random_world(seed: u64, max_regions: Int, max_region_size: Int) -> World {
   World {
     overall: random_majority(edit rng),
     within: random_majority(edit rng),
-    regions_needed: rng.below(region_count + 1),
+    regions_needed: Positive.of(rng.below(region_count + 1)).map(number => Minimum.number(number)),
     region_count,
     seats: seats_from(letters),
   }
+}
+
+fn World.needing_a_share(self, seed: u64) -> World {
+  var rng = random.new(~seed)
+  World { ..self, regions_needed: :share(random_majority(edit rng).share) }
 }
 
 test "in a tiny parliament, no smaller set of any changes reverses the verdict" {
@@ -135,5 +153,42 @@ test "in a larger one, no smaller set of members could reverse it by changing si
   set_time_limit(120s)
   for seed in 0..50_000 {
     random_world(u64(seed), 4, 3).check_reversal(tries_every_vote: false)
+  }
+}
+
+test "with a share of the regions needed, no smaller set of any changes reverses it" {
+  set_time_limit(120s)
+  for seed in 0..3_000 {
+    random_world(u64(seed), 3, 2).needing_a_share(u64(seed)).check_reversal(tries_every_vote: true)
+  }
+}
+
+test "with up to eight regions, no smaller set of members could reverse it by changing sides" {
+  set_time_limit(120s)
+  for seed in 0..3_000 {
+    world = random_world(u64(seed), 8, 2)
+    world.check_reversal(tries_every_vote: false)
+    world.needing_a_share(u64(seed)).check_reversal(tries_every_vote: false)
+  }
+}
+
+// The proofs are about calls that return, so this looks for a search whose answer fails its
+// recount.
+test "with dozens of regions, a reversal is found whenever full support would carry it" {
+  set_time_limit(120s)
+  for seed in 0..1_000 {
+    var world = random_world(u64(seed), 60, 12)
+    if seed % 2 == 0 { world = world.needing_a_share(u64(seed)) }
+    carried = world.carries()
+    if world.reversal() is some(reversal) {
+      for member in reversal.members { world.seats[member].vote = reversal.vote }
+      expect world.carries() != carried
+    } else {
+      for edit seat in world.seats {
+        if seat.presence != :absent { seat.vote = :yes }
+      }
+
+      expect not world.carries()
+    }
   }
 }
