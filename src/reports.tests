@@ -1,6 +1,7 @@
 import ./attendance { Proxy, ProxyRules }
 import ./ballots { Ballot }
-import ./fixtures { majority, needing, small_roll, with_regions }
+import ./fixtures { majority, needing, seats_from, small_roll, with_regions }
+import ./rolls { Entry }
 import ./rulings { Papers, rule }
 
 fn report_on(requirements: Requirements, papers: Papers, title: Str = "Free buses") -> Text {
@@ -88,4 +89,148 @@ test "a title or a name can't forge a line" {
     report_on(needing("more than 1/2"), Papers { ..only_ann(), present: ["Ann", forged] }, forged)
   expect text.starts_with("CARRIED: ")
   expect not text.contains("\nFAILED") and not text.contains("\u{1b}")
+}
+
+// Rules on the seats that `seats_from` makes of these letters, starting from papers. Members are
+// named M0, M1 and so on, and regions R0, R1 and so on.
+fn report_from(requirements: Requirements, letters: Str) -> Text {
+  var entries = List<Entry>(), papers = Papers { present: [], ballots: [] }
+  for member, seat in seats_from(letters) {
+    name = "M{member}"
+    entries.push(Entry { name, region: "R{seat.region}" })
+    var cast_by: Text? = none
+    match seat.presence {
+      :in_person => papers.present.push(name)
+      :by_proxy(holder) => {
+        papers.proxies.push(Proxy { member: name, holder: "M{holder}" })
+        cast_by = "M{holder}"
+      }
+      :absent => {}
+    }
+
+    if seat.vote is some(vote) { papers.ballots.push(Ballot { member: name, vote, cast_by }) }
+  }
+
+  roll = Roll.new(entries) catch _ { panic("the roll is valid") }
+  ruling = rule(roll, requirements, papers)
+  report(roll, RuledMotion { title: "T", kind: "k", requirements, ruling }, has_roll_call: false)
+}
+
+test "a carried motion's report has each figure in its own place" {
+  var requirements = with_regions(
+    needing("more than 2/5", :present, quorum: "at least 3/4"),
+    "more than 1/2",
+    majority("at least 3/5", :yes_no_and_abstain),
+  )
+  requirements.quorum.counts_proxies = true
+  requirements.proxies.max_held = 1
+  expect report_from(requirements, "yyyyyyyyynnass--- yyyyyypn nnnnaas") == """
+    CARRIED: T (k)
+    16 yes, 7 no, 3 abstained, 3 not voting, 3 absent
+
+    Test      Rule                                           Share               Needed  Had
+    Quorum    at least 3/4 of members in person or by proxy  3/4 of 32 = 24          24   29  met
+    Majority  more than 2/5 of those present or represented  2/5 of 29 = 11 3/5      12   16  met
+    Regions   more than 1/2 of regions                       1/2 of 3 = 1 1/2         2    2  met
+
+    A region supports it with at least 3/5 of votes and abstentions there:
+    Region  Yes  No  Abstained  Not voting  Absent  Share              Needed
+    R0        9   2          1           2       3  3/5 of 12 = 7 1/5       8  met
+    R1        7   1          0           0       0  3/5 of 8 = 4 4/5        5  met
+    R2        0   4          2           1       0  3/5 of 6 = 3 3/5        4  short by 4
+
+    It would have failed with 2 votes changed to no, and no fewer. For example:
+      M0  R0  yes
+      M1  R0  yes
+    That would make it 14 yes to 9 no: majority met (had 14, needed 12), regions short by 1 (had 1, needed 2).
+
+    """
+}
+
+// The row that begins with this word, with single spaces between its words.
+fn row_of(text: Str, first: Str) -> Text {
+  row = text.lines().first_where(line => line.starts_with("{first} ")) else panic("no such row")
+  row.words().list().join(" ")
+}
+
+// What a delegate would work out for "more than 2/3", by counting up.
+fn by_pencil(count: Int, base: Int) -> (Text, Int, Text) {
+  var needed = 1
+  while 3 * needed <= 2 * base { needed += 1 }
+  whole = 2 * base / 3
+  thirds = 2 * base % 3
+  share = if thirds == 0 {
+    "{whole}"
+  } else if whole == 0 {
+    "{thirds}/3"
+  } else {
+    "{whole} {thirds}/3"
+  }
+
+  (
+    "2/3 of {base} = {share}",
+    needed,
+    if count >= needed { "met" } else { "short by {needed - count}" },
+  )
+}
+
+table Letter | text: Str {
+  yes        | "y"
+  no         | "n"
+  abstain    | "a"
+  silent     | "s"
+  absent     | "-"
+}
+
+test "a delegate's pencil agrees with every row" (
+  first: Letter,
+  drawn: List<List<Letter>>,
+  base: Base,
+) {
+  regions = ([List.filled(1, first)] + drawn)
+    .filter(letters => not letters.is_empty())
+    .map(letters => letters.map(letter => letter.text).join(""))
+  all = regions.join(" ")
+  counted = match base {
+    :yes_and_no => "yn"
+    :yes_no_and_abstain => "yna"
+    :present => "ynas"
+    :membership => "ynas-"
+  }
+
+  share = "more than 2/3"
+  text = report_from(
+    with_regions(needing(share, base, quorum: share), share, majority(share, base)),
+    all,
+  )
+  var won = 0
+  for region, letters in regions {
+    tally = Letter.all.map(letter => "{letters.count(letter.text)}").join(" ")
+    (sum, needed, result) =
+      by_pencil(letters.count("y"), letters.bytes.count(letter => counted.has(letter)))
+    expect row_of(text, "R{region}") == "R{region} {tally} {sum} {needed} {result}"
+    if result == "met" { won += 1 }
+  }
+
+  members = regions.sum(letters => letters.size)
+  var results = List<Text>()
+  for (name, had, out_of) in [
+    ("Quorum", members - all.count("-"), members),
+    ("Majority", all.count("y"), all.bytes.count(letter => counted.has(letter))),
+    ("Regions", won, regions.size),
+  ] {
+    (sum, needed, result) = by_pencil(had, out_of)
+    expect row_of(text, name).ends_with(" {sum} {needed} {had} {result}")
+    results.push(result)
+  }
+
+  verdict = if results[0] != "met" {
+    "WITHOUT QUORUM"
+  } else if results.all(result => result == "met") {
+    "CARRIED"
+  } else {
+    "FAILED"
+  }
+
+  expect text.starts_with("{verdict}: ")
 }
