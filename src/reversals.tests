@@ -192,3 +192,27 @@ test "with dozens of regions, a reversal is found whenever full support would ca
     }
   }
 }
+
+test "within a region, a reversal names noes, abstainers and the silent in turn, by the roll" {
+  set_time_limit(120s)
+  for seed in 0..3_000 {
+    world = random_world(u64(seed), 5, 8)
+    reversal = world.reversal() else continue
+    for named in reversal.members {
+      for other, seat in world.seats {
+        if seat.region != world.seats[named].region or seat.vote == reversal.vote { continue }
+        is_ahead = (turn(seat), other) < (turn(world.seats[named]), named)
+        expect not is_ahead or reversal.members.has(other)
+      }
+    }
+  }
+}
+
+fn turn(seat: Seat) -> Int {
+  match seat.stance() {
+    :yes | :no => 0
+    :abstain => 1
+    :silent => 2
+    :absent => 3
+  }
+}
