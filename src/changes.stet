@@ -4,7 +4,6 @@ import ./counts {
   yes_votes,
 }
 import ./seats { Base, Seat, in_region }
-import ./shares { Share, reaches }
 
 // Whether the same members were there, though each may have voted in any way, or not at all.
 pub spec fn differs_only_in_votes(seats: [Seat], other: [Seat]) -> Bool {
@@ -32,12 +31,6 @@ pub spec fn has_full_support(seats: [Seat]) -> Bool {
 // Those who are in the base and didn't vote yes.
 pub spec fn opposition(base: Base, seats: [Seat]) -> Int {
   base_size(base, seats) - yes_votes(seats)
-}
-
-// More support, or less opposition, never loses a majority.
-pub proof fn still_reaches(share: Share, count: Int, base: Int, new_count: Int, new_base: Int) {
-  require reaches(share, count, base), new_count >= count, new_base - new_count <= base - count
-  claim reaches(share, new_count, new_base)
 }
 
 pub proof fn quorum_ignores_votes(quorum: Quorum, seats: [Seat], other: [Seat]) {
@@ -72,16 +65,6 @@ pub proof fn full_support_does_best(majority: Majority, seats: [Seat], full: [Se
 
   prove yes_votes(full) >= yes_votes(seats)
   prove opposition(majority.base, full) <= opposition(majority.base, seats)
-
-  if has_majority(majority, seats) {
-    still_reaches(
-      majority.share,
-      yes_votes(seats),
-      base_size(majority.base, seats),
-      yes_votes(full),
-      base_size(majority.base, full),
-    )
-  }
 }
 
 // If any votes would carry a motion, then a yes from everybody present or represented would.
@@ -94,8 +77,6 @@ pub proof fn full_support_carries(
   require differs_only_in_votes(seats, full), has_full_support(full)
   claim if carries(requirements, seats, region_count) { carries(requirements, full, region_count) }
 
-  quorum_ignores_votes(requirements.quorum, seats, full)
-  full_support_does_best(requirements.majority, seats, full)
   if requirements.regional is some(support) {
     prove every region in 0..region_count {
       if has_majority(support.majority, in_region(seats, region)) {

@@ -6,7 +6,7 @@ part proofs/defeat
 
 import ./changes {
   changed_seats, changes_split_by_region, differs_only_in_votes, opposition, quorum_ignores_votes,
-  regions_differ_only_in_votes, still_reaches,
+  regions_differ_only_in_votes,
 }
 import ./counts {
   Count, Hurdle, Majority, RegionCount, RegionalCount, RegionalSupport, Requirements, base_size,

@@ -8,7 +8,7 @@ part proofs/plans, proofs/rescue
 
 import ./changes {
   changed_seats, changes_split_by_region, differs_only_in_votes, opposition, quorum_ignores_votes,
-  regions_differ_only_in_votes, still_reaches,
+  regions_differ_only_in_votes,
 }
 import ./counts {
   Count, Majority, RegionCount, RegionalCount, Requirements, base_size, carries, has_majority,
@@ -98,20 +98,7 @@ fn switches_to_finish(plan: Plan, overall: Majority, tally: Tally) -> Size? {
     }
   }
 
-  rest = after(tally, plan.switched)
-  prove every switches: Size {
-    every growth: Size {
-      if fits(plan, overall.base, switches, growth)
-          and might_win(overall, tally, switches, growth) {
-        fewest_switches(overall, rest) is some(extra)
-          and switchable(plan.switched) + extra <= switches
-      }
-    }
-  } by {
-    the_rest_can_win(plan, overall, tally, rest, switches, growth)
-  }
-
-  switches_to_win(overall, rest)?.total()
+  switches_to_win(overall, after(tally, plan.switched))?.total()
 }
 
 // Returns the ways to win just enough more regions, apart from those that another way beats.
@@ -132,7 +119,7 @@ fn plans_to_win(regional: RegionalCount, within: Majority, overall_base: Base) -
   var best = List.filled(wanted + 1, List<Plan>())
   best[0].push(Plan {})
   for region, count in regional.regions {
-    invariant best.size == wanted + 1
+    // No way to win n of the regions seen so far beats every plan in best[n].
     invariant every n, plans in best {
       covers(plans, regional.regions[..region], within, overall_base, n)
     }
@@ -140,7 +127,6 @@ fn plans_to_win(regional: RegionalCount, within: Majority, overall_base: Base) -
     if count.majority.is_cleared() { continue }
     switched = switches_to_win(within, count.tally) else continue
     for n in reverse 0..wanted {
-      invariant best.size == wanted + 1
       invariant every m, plans in best {
         if m > n {
           covers(plans, regional.regions[..region + 1], within, overall_base, m)
@@ -185,18 +171,18 @@ fn drop_beaten(edit plans: List<Plan>, base: Base) {
   claim every plan in old plans { is_matched(plan, plans, base) }
 
   plans.sort_by(plan => (plan.switched.total(), plan.growth(base)))
-  var least = Int.max_value()
+  var lowest_growth = Int.max_value()
   var kept = List<Plan>()
   for at, plan in plans {
     invariant every earlier in plans[..at] { is_matched(earlier, kept, base) }
     invariant if at == 0 {
-      least == Int.max_value()
+      lowest_growth == Int.max_value()
     } else {
-      has_fit(kept, base, switchable(plans[at - 1].switched), least)
+      has_fit(kept, base, switchable(plans[at - 1].switched), lowest_growth)
     }
 
-    if plan.growth(base) < least {
-      least = plan.growth(base)
+    if plan.growth(base) < lowest_growth {
+      lowest_growth = plan.growth(base)
       kept.push(plan)
     }
   }
@@ -249,6 +235,8 @@ fn switches_to_win(majority: Majority, tally: Tally) -> Tally? {
   var switched = Tally {}
   while not majority.hurdle(after(tally, switched)).is_cleared() {
     invariant is_most_useful(switched, tally)
+
+    // Each smaller number has been tried with the most useful members, and wasn't enough.
     invariant every fewer in 0..switchable(switched) { not can_win_with(majority, tally, fewer) }
 
     switched.add(
@@ -256,7 +244,6 @@ fn switches_to_win(majority: Majority, tally: Tally) -> Tally? {
     )
   }
 
-  prove can_win_with(majority, tally, switchable(switched))
   switched
 }
 

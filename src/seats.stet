@@ -142,8 +142,6 @@ pub fn members_with(seats: [Seat], stance: Stance) -> List<Size> {
 
   var members = List<Size>()
   for member, seat in seats {
-    invariant every earlier in members { earlier < member }
-
     if seat.stance() == stance { members.push(member) }
   }
 
@@ -157,9 +155,7 @@ pub fn fill_quotas(seats: [Seat], candidates: [Size], take quotas: List<Size>) -
   claim result.size <= (old quotas).sum()
 
   var chosen = List<Size>()
-  for at, member in candidates {
-    invariant every earlier in chosen { candidates[..at].has(earlier) }
-    invariant if is_in_roll_order(candidates) { is_in_roll_order(chosen) }
+  for member in candidates {
     invariant chosen.size + quotas.sum() == (old quotas).sum()
 
     edit left = quotas[seats[member].region]

@@ -32,15 +32,6 @@ proof fn majority_survives(majority: Majority, hurdle: Hurdle, seats: [Seat], ot
   claim if changed_seats(seats, other).size < margin(hurdle) { has_majority(majority, other) }
 
   each_change_costs_one(majority.base, seats, other)
-  if changed_seats(seats, other).size < margin(hurdle) {
-    still_reaches(
-      majority.share,
-      hurdle.needed,
-      hurdle.base,
-      yes_votes(other),
-      base_size(majority.base, other),
-    )
-  }
 }
 
 // Each of the first `count` regions that turns takes `price` changes, less its saving.
@@ -93,11 +84,6 @@ proof fn regions_survive(
   }
 
   turned_regions_cost(support.majority, regional.regions, seats, other, price, region_count)
-  if not has_regions(support, other, region_count) {
-    won = regions_won(support.majority, other, region_count)
-    prove won < regional.support.needed
-    prove (regional.support.count - won) * price >= margin(regional.support) * price
-  }
 }
 
 pub proof fn no_fewer_defeat(

@@ -187,7 +187,6 @@ proof fn one_more_choice(
 
   cost = switchable(switched)
   grown = least_growth(base, tally, cost)
-  prove grown == cost - switchable_in(base, switched)
   prove every switches: Size {
     every growth: Size {
       if can_win(regions, within, base, n + 1, switches, growth) {
@@ -195,16 +194,8 @@ proof fn one_more_choice(
       }
     }
   } by {
-    if can_win(earlier, within, base, n + 1, switches, growth) {
-      prove has_fit(skipping, base, switches, growth)
-    } else {
-      prove can_win(earlier, within, base, n, switches - cost, growth - grown)
+    if not can_win(earlier, within, base, n + 1, switches, growth) {
       prove has_fit(fewer, base, switches - cost, growth - grown)
-      prove every at, plan in fewer {
-        if fits(plan, base, switches - cost, growth - grown) {
-          fits(plans[skipping.size + at], base, switches, growth)
-        }
-      }
     }
   }
 }
@@ -220,30 +211,4 @@ proof fn matched_plans_cover(
   require covers(plans, regions, within, base, wanted),
     every plan in plans { is_matched(plan, kept, base) }
   claim covers(kept, regions, within, base, wanted)
-}
-
-// A plan that keeps within the limits of a win leaves enough members to complete it.
-proof fn the_rest_can_win(
-  plan: Plan,
-  overall: Majority,
-  tally: Tally,
-  rest: Tally,
-  switches: Int,
-  growth: Int,
-) {
-  require fits(plan, overall.base, switches, growth), might_win(overall, tally, switches, growth)
-  require rest.yes == tally.yes + switchable(plan.switched), rest.absent == tally.absent
-  require rest.no == tally.no - plan.switched.no,
-    rest.abstain == tally.abstain - plan.switched.abstain
-  require rest.silent == tally.silent - plan.switched.silent
-  claim can_win_with(overall, rest, switches - switchable(plan.switched))
-
-  more = switches - switchable(plan.switched)
-  still_reaches(
-    overall.share,
-    tally.yes + switches,
-    size_in(overall.base, tally) + growth,
-    rest.yes + more,
-    size_in(overall.base, rest) + least_growth(overall.base, rest, more),
-  )
 }

@@ -62,14 +62,6 @@ proof fn changes_to_yes_win(majority: Majority, tally: Tally, seats: [Seat], oth
 
   each_change_gains_one(majority.base, seats, other)
   tally_counts(majority.base, tally, seats)
-  base_grows(majority.base, tally, seats, other)
-  still_reaches(
-    majority.share,
-    yes_votes(other),
-    base_size(majority.base, other),
-    tally.yes + gains(changed),
-    base_size(majority.base, seats) + newcomers(majority.base, changed),
-  )
 }
 
 proof fn wider_limits_win(
