@@ -30,6 +30,8 @@ test "--brief leaves out the roll calls" with scenarios {
 test "a mistake in the file is named, and nothing is ruled on" with scenarios {
   (old_text, new_text, message) = each(
     (`"name": "Ben"`, `"name": "amara"`, "amara is on the roll twice"),
+    (`"name": "Ben"`, `"name": " "`, "member 2 of the roll has no name"),
+    (`"Ben", "region": "North"`, `"Ben", "region": ""`, "Ben has no region"),
     (
       `"kind": "constitutional"`,
       `"kind": "special"`,
@@ -44,6 +46,14 @@ test "a mistake in the file is named, and nothing is ruled on" with scenarios {
   with_tool(() => {
     expect run_command("", input: example_text().replace(old_text, new_text))
       == CommandResult { exit_code: 1, stderr: "carry: {message}\n" }
+  })
+}
+
+test "a wrong option is refused, and nothing is ruled on" with scenarios {
+  with_tool(() => {
+    result = run_command("sitting.json --short")
+    expect result.exit_code == 2 and result.stdout == ""
+    expect result.stderr.contains("--short")
   })
 }
 

@@ -33,3 +33,8 @@ code=0
 head -c 1000 large.json | "$PROGRAM" > out 2> err || code=$?
 test "$code" = 1
 test ! -s out
+
+# A ruling that couldn't be written isn't reported as a success.
+code=0
+"$PROGRAM" large.json > /dev/full 2> err || code=$?
+test "$code" = 3
