@@ -15,7 +15,10 @@ SPEC.md leaves these to the standing orders but doesn't say what the orders may 
 3. No motion carries without a quorum, even when support is unanimous.
 4. Majorities are compared as exact fractions, with abstentions treated as the standing orders direct.
 5. A motion that has a quorum carries exactly when it has its majority and the support of enough regions.
-6. The vote changes in a ruling would really reverse it, and no fewer would.
+6. The vote changes in a ruling would really reverse it, and no fewer would. They name each member once, and the recount is the count with just those changes.
+7. Every figure in a ruling is right for the votes, and the verdict follows from the figures.
+8. Each member counts in the region that the roll gives them, and each region counts once.
+9. Nothing is dropped unseen: every ballot is counted or set aside, and every proxy stands or is listed as void.
 
 ## Other rules
 - A share is never met by nobody. A motion or a region where everybody abstains fails, though 0 is "at least 2/3" of 0.

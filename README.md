@@ -65,22 +65,32 @@ A share is written `"more than 1/2"` or `"at least 2/3"`, and unanimity is `"at 
 
 `rulings.rule(roll, requirements, papers)` returns a `Ruling`, with the verdict, the arithmetic, each member's vote and the reversal as plain data. [examples/demo.stet](examples/demo.stet) is a whole program that calls it. `sittings.Sitting.from_json` reads the file above, and `reports.report` writes a ruling as text.
 
-A motion with 6,500 members in 650 regions takes under a second, and one with a million members in 50 regions under two. The search for a failed motion's reversal grows with about the cube of the number of regions, and took 9 seconds for 4,000.
+A motion with 6,500 members in 650 regions takes under a second, and one with a million members in 50 regions about two. The search for a failed motion's reversal grows with about the cube of the number of regions, and depends on the votes. It has taken from 9 to about 100 seconds for 4,000 regions.
 
 ## How sure it is
 
-**Proved,** for every ruling that's returned:
+**Proved,** for every roll that's built:
+- Each member is in the region that their entry names. No member or region is there twice, and no region is without members.
+- A roll is refused exactly when it has a blank name or region, or a repeated name.
+
+**Proved,** for every ruling that `rulings.rule` returns:
 - Each member is counted exactly once, and so has one vote at most.
 - A member's vote is the one on their ballots, if those agree. Only ballots from the member, when present, or from the holder of their valid proxy are looked at.
-- A proxy stands only if the member named that holder and isn't present, the holder is present in person, and the limits on number and region are kept. A proxy like that leaves its member unrepresented only if the holder is at the limit.
+- A proxy stands only if the member named that holder and isn't present, the holder is present in person, and the limits on number and region are kept. A proxy like that leaves its member unrepresented only if the holder is at the limit. Of two that clash, the first usable one stands.
+- Every ballot is either counted or set aside, and every proxy either stands or is listed as void, with the right reason. Every name in the attendance that isn't on the roll is listed.
 - The verdict is "without quorum" exactly when the quorum is missed, however the votes went.
 - Otherwise the motion carries exactly when it has its majority and enough regions. Each is compared as an exact fraction of the base that the standing orders name.
 - Nothing carries without a yes. If a tie wouldn't reach the share, nothing carries unless yes outnumbers no.
+- The arithmetic is right. For the quorum, the majority, each region and the number of regions, the count and the base are the true ones, and the number needed is the least that would do. The verdict follows from those figures.
+- A reversal names each member once, and only members who were present or represented and didn't already vote that way. Its recount is the count of the votes with just those changes.
+- No fewer changes would reverse the verdict, with any number of regions. That covers every change by those present or represented: to yes, to no, to abstaining or to not voting.
+- A ruling has no reversal only if the motion wouldn't carry however those present or represented voted.
 
-**Checked on every call:** a reversal is recounted before it's returned. If there is none, a recount has shown that the motion wouldn't carry even with a yes from everybody present or represented.
+**Checked on every call:** that the search found a reversal where one is possible, and that its recount gives the opposite verdict. If not, the call panics and gives no ruling.
 
 **Only tested:**
-- That no smaller reversal exists. This is compared with an exhaustive search on 60,000 small parliaments.
-- Reading the file, building the roll and its regions from it, and which spellings count as one name.
-- Which of two clashing proxies stands, and the list of what was set aside.
-- The report, including the figures in its tables.
+- That a ruling is always returned, and so that those checks never fail. Reversals are tried on some 70,000 generated parliaments, of up to 60 regions. Those of up to eight are also compared with an exhaustive search.
+- Which of several equally small reversals is shown.
+- Which spellings count as one name, or as blank. The proofs take that from the `unicode` library.
+- Reading the file, including its shares and which lists apply to each motion, and the wording of its errors.
+- The report and the command. The proofs stop at the `Ruling`, so printing each figure in its place is only tested.

@@ -1,5 +1,5 @@
 // The vote changes that would reverse a verdict. The searches only propose them, and a recount
-// here decides whether they do.
+// here decides whether they do. That no fewer would do is proved of the searches, in proofs/.
 import ./changes { changed_seats, differs_only_in_votes, full_support_carries }
 import ./counts { Count, Requirements, carries, follows_from_hurdles, is_count_of }
 import ./defeat { fewest_to_defeat, no_fewer_defeat }
