@@ -32,3 +32,15 @@ test "a roll with a repeat or a blank is refused" {
   expect roll_of([("Ann", "\u{a0}")]) fails :blank_region("Ann")
   expect roll_of([("Zoë", "North"), (" zoe\u{308}", "North")]) fails :listed_twice("zoe\u{308}")
 }
+
+test "what a reader can't see doesn't make a second region or a second member" {
+  other = each("North East\u{200e}", "\u{feff}North East", "North\u{a0}East", "North  East")
+  expect roll_of([("Ann", "North East"), ("Bo", other)]).regions == ["North East"]
+  expect roll_of([("North East", "A"), (other, "B")]) fails :listed_twice(_)
+  expect roll_of([("North East", "A")]).find(other) == 0
+}
+
+test "a name or a region with nothing to see is blank" {
+  expect roll_of([("\u{200e}", "North")]) fails :blank_name(0)
+  expect roll_of([("Ann", "\u{200b} \u{200b}")]) fails :blank_region("Ann")
+}
