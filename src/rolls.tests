@@ -44,3 +44,59 @@ test "a name or a region with nothing to see is blank" {
   expect roll_of([("\u{200e}", "North")]) fails :blank_name(0)
   expect roll_of([("Ann", "\u{200b} \u{200b}")]) fails :blank_region("Ann")
 }
+
+// The claims take "the same name" from the code, so the tests below say what it means to a reader.
+
+// Checks that these are taken for one member and one region, or else for two of each.
+fn check_spellings(first: Str, second: Str, are_same: Bool) {
+  expect roll_of([("Ann", first), ("Bo", second)]).regions.size == if are_same { 1 } else { 2 }
+  expect (roll_of([(first, "North")]).find(second) == 0) == are_same
+  if are_same {
+    expect roll_of([(first, "North"), (second, "South")]) fails :listed_twice(_)
+  } else {
+    expect roll_of([(first, "North"), (second, "South")]).members.size == 2
+  }
+}
+
+fn chars_where(is_wanted: fn(Char) -> Bool) -> List<Char> {
+  var chars = List<Char>()
+  for code in 0..=0x10_ffff {
+    if Char.of(u32(code)) is some(char) and is_wanted(char) { chars.push(char) }
+  }
+
+  chars
+}
+
+test "no invisible character changes a name, wherever it is" {
+  name = "Zoe\u{308} Li".char_list()
+  for unseen in chars_where(char => unicode.is_default_ignorable(char)) {
+    for at in 0..=name.size {
+      var typed = copy name
+      typed.insert(at, unseen)
+      check_spellings("Zoë Li", typed.map(char => "{char}").join(""), are_same: true)
+    }
+
+    expect roll_of([("{unseen} {unseen}", "North")]) fails :blank_name(0)
+    expect roll_of([("Ann", "{unseen}")]) fails :blank_region("Ann")
+  }
+}
+
+test "any gap between two words is as good as a space, but isn't the same as no gap" {
+  spaces = chars_where(char => char.is_space())
+  for space in spaces {
+    check_spellings("Jo Anne", "Jo{space}Anne", are_same: true)
+    check_spellings("JoAnne", "Jo{space}Anne", are_same: false)
+    for other in spaces {
+      check_spellings("Jo Anne", "{other}Jo{space}\u{200b}{other}Anne{space}", are_same: true)
+    }
+  }
+}
+
+test "one more character that can be seen makes another name" (
+  before: Text,
+  char: Char,
+  after: Text,
+) {
+  if char.is_space() or unicode.is_default_ignorable(char) { return }
+  check_spellings("A{before}{after}", "A{before}{char}{after}", are_same: false)
+}
