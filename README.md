@@ -91,6 +91,6 @@ A motion with 6,500 members in 650 regions takes under a second, and one with a 
 **Only tested:**
 - That a ruling is always returned, and so that those checks never fail. Reversals are tried on some 70,000 generated parliaments, of up to 60 regions. Those of up to eight are also compared with an exhaustive search.
 - Which of several equally small reversals is shown.
-- Which spellings count as one name, or as blank. The proofs take that from the `unicode` library.
+- Which spellings count as one name, or as blank. The proofs take that from `names.name_key`.
 - Reading the file, including its shares and which lists apply to each motion, and the wording of its errors.
 - The report and the command. The proofs stop at the `Ruling`, so printing each figure in its place is only tested.

@@ -1,6 +1,7 @@
 // The membership roll. Other modules know a member or a region by its position here.
 import json { Json }
-import unicode { name_key }
+import unicode
+import ./names { name_key }
 
 // One line of the roll, as the organizers write it.
 pub data Entry is Json { name: Text, region: Text }
@@ -41,7 +42,7 @@ pub type Roll {
     any member in @members { member.region == region }
   }
 
-spec fn is_blank(typed: Str) -> Bool { unicode.trim(typed).is_empty() }
+spec fn is_blank(typed: Str) -> Bool { name_key(unicode.trim(typed)).is_empty() }
 
 spec fn is_same_name(a: Str, b: Str) -> Bool {
   name_key(unicode.trim(a)) == name_key(unicode.trim(b))
@@ -88,8 +89,8 @@ pub fn Roll.new(entries: [Entry]) -> Roll {
 
     name = unicode.trim(entry.name)
     region_name = unicode.trim(entry.region)
-    if name.is_empty() { fail RollError.blank_name(at) }
-    if region_name.is_empty() { fail RollError.blank_region(name) }
+    if name_key(name).is_empty() { fail RollError.blank_name(at) }
+    if name_key(region_name).is_empty() { fail RollError.blank_region(name) }
     if roll.find(name) is not none { fail RollError.listed_twice(name) }
 
     region = region_positions.get_or_insert(name_key(region_name), roll.regions.size)
