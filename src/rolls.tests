@@ -100,3 +100,9 @@ test "one more character that can be seen makes another name" (
   if char.is_space() or unicode.is_default_ignorable(char) { return }
   check_spellings("A{before}{after}", "A{before}{char}{after}", are_same: false)
 }
+
+test "a Turkish name is the same in capitals" {
+  check_spellings("Işık", "IŞIK", are_same: true)
+  check_spellings("İzmir", each("İZMİR", "izmir"), are_same: true)
+  check_spellings("Işık", "Isık", are_same: false)
+}
