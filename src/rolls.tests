@@ -106,3 +106,17 @@ test "a Turkish name is the same in capitals" {
   check_spellings("İzmir", each("İZMİR", "izmir"), are_same: true)
   check_spellings("Işık", "Isık", are_same: false)
 }
+
+test "every letter matches its other case, with or without an accent" {
+  var pairs: List<(Text, Text)> = [("i", "İ"), ("ı", "I")]  // These are Turkish and Azerbaijani.
+  for letter in chars_where(char => unicode.is_upper(char) or unicode.is_lower(char)) {
+    pairs.push(("{letter}", unicode.upper("{letter}")))
+    pairs.push(("{letter}", unicode.lower("{letter}")))
+  }
+
+  for (letter, other) in pairs {
+    for accent in ["", "\u{323}"] {
+      check_spellings("A{letter}{accent}a", "A{other}{accent}a", are_same: true)
+    }
+  }
+}
