@@ -23,7 +23,7 @@ SPEC.md leaves these to the standing orders but doesn't say what the orders may 
 ## Other rules
 - A share is never met by nobody. A motion or a region where everybody abstains fails, though 0 is "at least 2/3" of 0.
 - A share of 0, or one that can't be reached, such as "more than 1/1", is refused. A fixed number that's larger than the roll or the number of regions is accepted, and is never met.
-- Members' names and regions match whatever their case, the kind or number of spaces around or between their words, any invisible characters in them, or how an accent was typed. A name with nothing to see is blank. Kinds of motion have to match exactly.
+- Members' names and regions match whatever their case, the kind or number of spaces around or between their words, any invisible characters in them, or how an accent was typed. So that Turkish capitals match, i, ı, I and İ are one letter. A name with nothing to see is blank. Kinds of motion have to match exactly.
 - The regions are those that the roll names.
 - The whole file is refused for an unknown or repeated field, an unknown vote or kind of motion, a blank name or region on the roll, or a member who is on it twice.
 - A name in the attendance that isn't on the roll, a void proxy and an invalid ballot are set aside and listed with the reason, and the motion is still ruled on.

@@ -98,6 +98,7 @@ test "one more character that can be seen makes another name" (
   after: Text,
 ) {
   if char.is_space() or unicode.is_default_ignorable(char) { return }
+  if char == '\u{307}' { return }  // On an i, this is the dot of İ.
   check_spellings("A{before}{after}", "A{before}{char}{after}", are_same: false)
 }
 
@@ -105,18 +106,18 @@ test "a Turkish name is the same in capitals" {
   check_spellings("Işık", "IŞIK", are_same: true)
   check_spellings("İzmir", each("İZMİR", "izmir"), are_same: true)
   check_spellings("Işık", "Isık", are_same: false)
+  check_spellings("Eliż", "Eliz", are_same: false)
 }
 
 test "every letter matches its other case, with or without an accent" {
-  var pairs: List<(Text, Text)> = [("i", "İ"), ("ı", "I")]  // These are Turkish and Azerbaijani.
+  accent = each("", "\u{323}")
   for letter in chars_where(char => unicode.is_upper(char) or unicode.is_lower(char)) {
-    pairs.push(("{letter}", unicode.upper("{letter}")))
-    pairs.push(("{letter}", unicode.lower("{letter}")))
+    name = "A{letter}{accent}a"
+    check_spellings(name, unicode.upper(unicode.nfd(name)), are_same: true)
+    check_spellings(name, unicode.lower(name), are_same: true)
   }
 
-  for (letter, other) in pairs {
-    for accent in ["", "\u{323}"] {
-      check_spellings("A{letter}{accent}a", "A{other}{accent}a", are_same: true)
-    }
-  }
+  // Turkish and Azerbaijani pair these differently.
+  check_spellings("Ai{accent}a", "Aİ{accent}A", are_same: true)
+  check_spellings("Aı{accent}a", "AI{accent}A", are_same: true)
 }
