@@ -1,9 +1,6 @@
-// Rules on one motion through the library, with no file.
-import /src/ballots { Ballot }
-import /src/counts { Majority, Quorum, Requirements }
-import /src/rolls { Entry, Roll }
-import /src/rulings { Papers, rule }
-import /src/shares { Share }
+// Rules on one motion through the library, with no file. It sees only what another project would,
+// which imports the library by the name that it was added under, such as youth/carry.
+import carry { Ballot, Entry, Majority, Papers, Quorum, Requirements, Roll, Share, rule }
 
 fn main() {
   roll = Roll.new(["Ann", "Bo", "Cy"].map(name => Entry { name, region: "North" }))
