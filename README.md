@@ -63,7 +63,9 @@ A share is written `"more than 1/2"` or `"at least 2/3"`, and unanimity is `"at 
 
 ## The library
 
-`rulings.rule(roll, requirements, papers)` returns a `Ruling`, with the verdict, the arithmetic, each member's vote and the reversal as plain data. [examples/demo.stet](examples/demo.stet) is a whole program that calls it. `sittings.Sitting.from_json` reads the file above, and `reports.report` writes a ruling as text.
+Add it to a Stet project with `stet add DIR youth/carry`, where DIR is this folder and the scope is your choice, and then write `import youth/carry`. [carry.stet](carry.stet) lists what you get.
+
+`rule(roll, requirements, papers)` returns a `Ruling`, with the verdict, the arithmetic, each member's vote and the reversal as plain data. [examples/demo.stet](examples/demo.stet) is a whole program that calls it. `Sitting.from_json` reads the file above, and `report` writes a ruling as text.
 
 A motion with 6,500 members in 650 regions takes under a second, and one with a million members in 50 regions about two. The search for a failed motion's reversal grows with about the cube of the number of regions, and depends on the votes. It has taken from 9 to about 100 seconds for 4,000 regions.
 
@@ -73,7 +75,7 @@ A motion with 6,500 members in 650 regions takes under a second, and one with a 
 - Each member is in the region that their entry names. No member or region is there twice, and no region is without members.
 - A roll is refused exactly when it has a blank name or region, or a repeated name.
 
-**Proved,** for every ruling that `rulings.rule` returns:
+**Proved,** for every ruling that `rule` returns:
 - Each member is counted exactly once, and so has one vote at most.
 - A member's vote is the one on their ballots, if those agree. Only ballots from the member, when present, or from the holder of their valid proxy are looked at.
 - A proxy stands only if the member named that holder and isn't present, the holder is present in person, and the limits on number and region are kept. A proxy like that leaves its member unrepresented only if the holder is at the limit. Of two that clash, the first usable one stands.

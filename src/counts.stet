@@ -149,7 +149,7 @@ fn Quorum.hurdle(self, seats: [Seat]) -> Hurdle {
   Hurdle { count, base: seats.size, needed: @minimum.needed(seats.size) }
 }
 
-pub fn Majority.hurdle(self, tally: Tally) -> Hurdle {
+internal fn Majority.hurdle(self, tally: Tally) -> Hurdle {
   claim shows(result, :share(@share), tally.yes, tally.size_of(@base))
   claim result.is_cleared() == reaches(@share, tally.yes, tally.size_of(@base))
 
@@ -175,7 +175,7 @@ fn RegionalSupport.count(self, seats: [Seat], region_count: Size) -> RegionalCou
   RegionalCount { regions, support }
 }
 
-pub fn Requirements.count(self, seats: [Seat], region_count: Size) -> Count {
+internal fn Requirements.count(self, seats: [Seat], region_count: Size) -> Count {
   claim is_count_of(result, self, seats, region_count)
   claim follows_from_hurdles(result)
   claim (result.verdict == :without_quorum) == not has_quorum(@quorum, seats)

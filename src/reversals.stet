@@ -93,7 +93,11 @@ fn with_full_support(seats: [Seat]) -> List<Seat> {
 }
 
 // Returns a smallest set of changes, or none if no change of votes would reverse the verdict.
-pub fn Reversal.find(requirements: Requirements, seats: [Seat], region_count: Size) -> Reversal? {
+internal fn Reversal.find(
+  requirements: Requirements,
+  seats: [Seat],
+  region_count: Size,
+) -> Reversal? {
   claim if result is some(reversal) { is_reversal_of(reversal, requirements, seats, region_count) }
   claim if result is some(reversal) {
     carries(requirements, revoted(seats, reversal.members, reversal.vote), region_count)

@@ -49,7 +49,7 @@ spec fn is_same_name(a: Str, b: Str) -> Bool {
 }
 
 // The regions are those that the entries name, in the order that they first appear.
-pub fn Roll.new(entries: [Entry]) -> Roll {
+pub fn Roll.new(entries: [Entry]) -> Roll fails RollError {
   // Only a blank or a repeated name is refused.
   claim succeeds == every at, entry in entries {
     not is_blank(entry.name)

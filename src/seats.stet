@@ -55,7 +55,7 @@ pub fn Tally.count(self, stance: Stance) -> Size {
   }
 }
 
-pub fn Tally.add(edit self, stance: Stance) {
+internal fn Tally.add(edit self, stance: Stance) {
   match stance {
     :yes => @yes += 1
     :no => @no += 1
@@ -84,7 +84,7 @@ pub spec fn is_tally_of(tally: Tally, seats: [Seat]) -> Bool {
     and tally.absent == seats.count(seat => seat.stance() == :absent)
 }
 
-pub fn Tally.of(seats: [Seat]) -> Tally {
+internal fn Tally.of(seats: [Seat]) -> Tally {
   // Every member is counted once, under their own stance.
   claim result.total() == seats.size
   claim is_tally_of(result, seats)

@@ -3,7 +3,7 @@ import json { Json }
 import ./attendance { Proxy }
 import ./ballots { Ballot }
 import ./counts { Requirements }
-import ./rolls { Entry, Roll }
+import ./rolls { Entry, Roll, RollError }
 import ./rulings { Papers, Ruling, rule }
 
 data SittingFile is Json {
@@ -34,7 +34,7 @@ pub UnknownKind is Shown {
   }
 }
 
-pub fn Sitting.from_json(source: [u8]) -> Sitting {
+pub fn Sitting.from_json(source: [u8]) -> Sitting fails json.Error | RollError | UnknownKind {
   // An unknown field is refused, or a misspelled "regional" would silently drop that test.
   file = json.decode_strict<SittingFile>(source)
   roll = Roll.new(file.roll)
