@@ -234,3 +234,11 @@ test "a delegate's pencil agrees with every row" (
 
   expect text.starts_with("{verdict}: ")
 }
+
+test "one very long name on a ballot doesn't stretch the other rows" {
+  var papers = only_ann()
+  papers.ballots.push(Ballot { member: "x".repeat(10_000), vote: :no })
+  papers.ballots.push(Ballot { member: "Zed", vote: :no })
+  text = report_on(needing("more than 1/2"), papers)
+  expect text.contains("\n  ballot of Zed (no)  the member isn't on the roll\n")
+}
