@@ -242,3 +242,35 @@ test "one very long name on a ballot doesn't stretch the other rows" {
   text = report_on(needing("more than 1/2"), papers)
   expect text.contains("\n  ballot of Zed (no)  the member isn't on the roll\n")
 }
+
+// Each place where a sitting has free text.
+type Place = title | kind | member | region | stranger | giver | holder | voter | caster
+
+// A report with several rows in each table, which has this text in one place.
+fn report_with(text: Str, place: Place) -> Text {
+  typed = Place.all.map(other => if other == place { "{text}" } else { "{other.name}" })
+  [title, kind, member, region, stranger, giver, holder, voter, caster] =
+    typed else panic("there are nine places")
+
+  entries = [Entry { name: member, region }, Entry { name: "Bo", region: "South" }]
+  roll = Roll.new(entries) catch _ { panic("the roll is valid") }
+  requirements = with_regions(needing("more than 1/2"), "at least 2", majority("more than 1/2"))
+  papers = Papers {
+    present: [member, "Bo", stranger],
+    proxies: [Proxy { member: giver, holder }],
+    ballots: [Ballot { member: voter, vote: :yes, cast_by: caster }],
+  }
+
+  ruling = rule(roll, requirements, papers)
+  report(roll, RuledMotion { title, kind, requirements, ruling }, has_roll_call: true)
+}
+
+test "a long text is printed whole, and costs only its own length" (extra: u16) {
+  place = each(Place.all)
+  long = each("x", "語").repeat(1_000 + Int(extra))
+  stretched = report_with(long, place)
+  usual = report_with("#", place)
+  expect stretched.size <= usual.size + usual.count("#") * long.size
+  expect stretched.replace(long, "#").lines().map(line => line.words().list().join(" "))
+    == usual.lines().map(line => line.words().list().join(" "))
+}
