@@ -34,3 +34,4 @@ SPEC.md leaves these to the standing orders but doesn't say what the orders may 
 - A member's repeated ballots count once if they agree.
 - A reversal changes only the votes of members who were present or represented, including those who didn't vote. If they couldn't have carried the motion, the ruling says so.
 - Where several reversals are equally small, one is shown. To defeat a motion it names those who voted yes. To carry one it names, within a region, those who voted no, then those who abstained, then those who didn't vote, even where the base makes them equally useful. Among a region's members who voted alike, it names those who come first on the roll.
+- A report never shortens a name. A row with a cell of over 120 characters isn't lined up with the rest of its table.

@@ -3,7 +3,7 @@
 // Names come from the papers, so each goes through `format_table` or `replace_control_chars`.
 // Otherwise one with a line break in it could forge a verdict.
 import printf { replace_control_chars }
-import unicode { format_table }
+import unicode { Align, format_table }
 import ./counts { Count, Hurdle, Majority, RegionalCount, Requirements, Verdict }
 import ./reversals { Reversal }
 import ./rolls { Roll }
@@ -11,6 +11,9 @@ import ./rulings { Ruling }
 import ./seats { Base, Seat, Stance, Tally }
 import ./shares { Minimum, Share }
 import ./sittings { RuledMotion }
+
+// In characters. A column that's any wider wouldn't fit across a screen.
+const longest_aligned_cell = 120
 
 table headline(verdict: Verdict) -> Str {
   :carried        => "CARRIED"
@@ -122,7 +125,7 @@ fn regions_table(roll: Roll, majority: Majority, regional: RegionalCount) -> Tex
   }
 
   "A region supports it with {majority.share} of {base_words(majority.base)} there:\n"
-    + format_table(rows, [:left, :right, :right, :right, :right, :right, :left, :right])
+    + lay_out(rows, [:left, :right, :right, :right, :right, :right, :left, :right])
 }
 
 fn closeness(roll: Roll, requirements: Requirements, ruling: Ruling) -> Text {
@@ -185,5 +188,25 @@ fn set_aside_rows(ruling: Ruling) -> List<List<Text>> {
 }
 
 fn indented(rows: [List<Text>]) -> Text {
-  format_table(rows, []).lines().map(line => "  {line}\n").join("")
+  lay_out(rows, []).lines().map(line => "  {line}\n").join("")
 }
+
+// Lines up rows that have names in them. A row with a very long cell is set by itself, so that the
+// others aren't all padded to its length.
+fn lay_out(rows: [List<Text>], alignments: [Align]) -> Text {
+  aligned = format_table(rows.filter(row => can_align(row)), alignments)
+  lines = aligned.lines()
+  var text = "", next = 0
+  for row in rows {
+    if can_align(row) {
+      text.add("{lines[next]}\n")
+      next += 1
+    } else {
+      text.add(format_table([row], alignments))
+    }
+  }
+
+  text
+}
+
+fn can_align(row: [Text]) -> Bool { row.all(cell => cell.char_count() <= longest_aligned_cell) }
