@@ -61,6 +61,9 @@ pub type UnknownKind = sittings.UnknownKind
 
 // Whatever is invalid in the papers is set aside and listed, so this always gives a ruling.
 pub fn rule(roll: Roll, requirements: Requirements, papers: Papers) -> Ruling {
+  // So all that's proved of that function holds for callers of this one.
+  claim result == rulings.rule(roll, requirements, papers)
+
   rulings.rule(roll, requirements, papers)
 }
 
