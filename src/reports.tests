@@ -3,6 +3,7 @@ import ./ballots { Ballot }
 import ./fixtures { majority, needing, seats_from, small_roll, with_regions }
 import ./rolls { Entry }
 import ./rulings { Papers, rule }
+import ./seats { Vote }
 
 fn report_on(requirements: Requirements, papers: Papers, title: Str = "Free buses") -> Text {
   ruling = rule(small_roll(), requirements, papers)
@@ -81,6 +82,68 @@ test "without a quorum, it says how many were missing" {
 test "it says when those present couldn't have carried it" {
   text = report_on(needing("more than 1/2", :membership), only_ann())
   expect text.contains("No change of votes would carry it, even if")
+}
+
+test "each paper that's set aside is printed with its own reason" {
+  var requirements = needing("more than 1/2")
+  requirements.proxies = ProxyRules { max_held: 1, same_region_only: true }
+  proxies = [
+    ("Zed", "Di"),
+    ("Ed", "Zed"),
+    ("Ann", "Di"),
+    ("Bo", "Cy"),
+    ("Bo", "Di"),
+    ("Bo", "Ann"),
+    ("Cy", "Ann"),
+    ("Ed", "Di"),
+    ("Ed", "Ann"),
+  ]
+  ballots = [
+    ("Zed", Vote.yes),
+    ("Cy", :yes),
+    ("Ann", :yes),
+    ("Ann", :yes),
+    ("Di", :yes),
+    ("Di", :no),
+  ]
+  papers = Papers {
+    present: ["Ann", "Di"],
+    proxies: proxies.map(((member, holder)) => Proxy { member, holder }),
+    ballots: ballots.map(((member, vote)) => Ballot { member, vote }),
+  }
+
+  expect report_on(requirements, papers).cut_text("Set aside:\n").1 == """
+      proxy from Zed to Di  the member isn't on the roll
+      proxy from Ed to Zed  the holder isn't on the roll
+      proxy from Ann to Di  the member is present in person
+      proxy from Bo to Cy   the holder isn't present in person
+      proxy from Bo to Di   the holder is from another region
+      proxy from Cy to Ann  the holder already has as many proxies as are allowed
+      proxy from Ed to Ann  an earlier proxy of the member's stands
+      ballot of Zed (yes)   the member isn't on the roll
+      ballot of Cy (yes)    the member isn't present in person
+      ballot of Ann (yes)   the member's vote is already counted
+      ballot of Di (yes)    the member's ballots disagree, so none of them counts
+      ballot of Di (no)     the member's ballots disagree, so none of them counts
+
+    Roll call:
+      Ann  North  yes
+      Bo   North  not voting  proxy held by Ann
+      Cy   North  absent
+      Di   South  not voting
+      Ed   South  not voting  proxy held by Di
+
+    """
+  expect report_on(needing("more than 1/2"), papers)
+    .contains("proxy from Bo to Ann  proxies aren't allowed on this kind of motion\n")
+}
+
+test "it says when proxies count toward the quorum, and when the base is the whole roll" {
+  var requirements = needing("more than 1/2", :membership, quorum: "at least 2")
+  requirements.quorum.counts_proxies = true
+  text = report_on(requirements, only_ann())
+  expect text.contains("A quorum needed 1 more member in person or by proxy.")
+  expect text.contains("more than 1/2 of all members")
 }
 
 test "a title or a name can't forge a line" {
