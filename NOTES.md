@@ -1,13 +1,15 @@
 # Notes
 
 ## Open questions about the spec
-SPEC.md leaves these to the standing orders but doesn't say what the orders may choose. Each has the answer that the program gives today.
+SPEC.md doesn't settle these. Each has the answer that the program gives today.
 
 - **Does a member who abstains count toward the quorum?** Yes. A quorum is about who is there, and not how they vote. So no change of votes reverses "without quorum", and that ruling says how many more members were needed.
 - **Which proxy stands, if a member gave several or a holder has too many?** The first usable one in the list. A later proxy doesn't revoke an earlier one, so take a revoked proxy off the list.
 - **What if a member's ballots disagree?** None of them counts, since nothing says which was meant. The member is still present.
 - **Is a region with nobody present left out of the regional test?** No. It counts among the regions, and gives no support.
 - **Does the chair have a casting vote?** No. A tie fails "more than 1/2" and meets "at least 1/2".
+- **Should the file list the regions?** It doesn't, so a misspelling on the roll makes a region of its own, and that can change a verdict. "Nroth" does, and so do "Côte d’Or" beside "Côte d'Or" and "ΑΘΗΝΑ" beside "Αθήνα". The ruling's table of regions shows both. With a list, such a roll could be refused, and a region with no members could count.
+- **Will a parliament have many hundreds of regions?** The program assumes not. A verdict waits for the search for the fewest changes, which can then take half a minute or more (see README.md). SPEC.md asks only for a set of changes, so the search could stop early and give one that may not be the smallest.
 
 ## Rules that must always hold
 1. Nobody votes twice: each member contributes at most one vote, in person or by proxy.

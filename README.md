@@ -9,7 +9,7 @@ It's a Stet library, with a small command that drives it.
     stet build -o tmp/carry
     tmp/carry examples/sitting.json
 
-With no file it reads standard input, and `--brief` leaves out the roll calls. It exits with 0 whatever the verdicts are, with 1 for a mistake in the file, with 2 for a wrong option or a file that can't be read, and with 3 if output was lost. One of the example's rulings begins:
+With no file it reads standard input, and `--brief` leaves out the roll calls. It exits with 0 whatever the verdicts are, with 1 for a mistake in the file, with 2 for a wrong option or a file that can't be read, and with 3 if output couldn't be written, or 141 if its reader closed the pipe. One of the example's rulings begins:
 
     FAILED: Two-year terms (constitutional)
     7 yes, 1 no, 1 abstained, 0 not voting, 1 absent
@@ -67,7 +67,16 @@ Add it to a Stet project with `stet add DIR youth/carry`, where DIR is this fold
 
 `rule(roll, requirements, papers)` returns a `Ruling`, with the verdict, the arithmetic, each member's vote and the reversal as plain data. [examples/demo.stet](examples/demo.stet) is a whole program that calls it. `Sitting.from_json` reads the file above, and `report` writes a ruling as text.
 
-A motion with 6,500 members in 650 regions takes under a second, and one with a million members in 50 regions about two. The search for a failed motion's reversal grows with about the cube of the number of regions, and depends on the votes. It has taken from 9 to about 100 seconds for 4,000 regions.
+A motion with a million members in 50 regions takes two or three seconds. The search for a failed motion's reversal grows with about the cube of the number of regions, and is slowest when many members abstain. These are the slowest cases that have been tried, and worse ones may exist:
+
+| Regions | Members | Time | Memory |
+|-|-|-|-|
+| 200 | 2,700 | 0.1 s | 7 MB |
+| 650 | 5,900 | 2.5 s | 120 MB |
+| 650 | 86,000 | 33 s | 860 MB |
+| 2,000 | 20,000 | 21 s | 710 MB |
+
+With 4,000 regions it has taken about 100 seconds.
 
 ## How sure it is
 
@@ -93,6 +102,6 @@ A motion with 6,500 members in 650 regions takes under a second, and one with a 
 **Only tested:**
 - That a ruling is always returned, and so that those checks never fail. Reversals are tried on some 70,000 generated parliaments, of up to 60 regions. Those of up to eight are also compared with an exhaustive search.
 - Which of several equally small reversals is shown.
-- Which spellings count as one name, or as blank. The proofs take that from `names.name_key`.
+- Which spellings count as one name, or as blank. The proofs take that from `names.name_key`, so two spellings that it tells apart are two members or two regions to them.
 - Reading the file, including its shares and which lists apply to each motion, and the wording of its errors.
 - The report and the command. The proofs stop at the `Ruling`, so printing each figure in its place is only tested.
