@@ -1,15 +1,7 @@
 # Notes
 
 ## Open questions about the spec
-SPEC.md doesn't settle these. Each has the answer that the program gives today.
-
-- **Does a member who abstains count toward the quorum?** Yes. A quorum is about who is there, and not how they vote. So no change of votes reverses "without quorum", and that ruling says how many more members were needed.
-- **Which proxy stands, if a member gave several or a holder has too many?** The first usable one in the list. A later proxy doesn't revoke an earlier one, so take a revoked proxy off the list.
-- **What if a member's ballots disagree?** None of them counts, since nothing says which was meant. The member is still present.
-- **Is a region with nobody present left out of the regional test?** No. It counts among the regions, and gives no support.
-- **Does the chair have a casting vote?** No. A tie fails "more than 1/2" and meets "at least 1/2".
-- **Should the file list the regions?** It doesn't, so a misspelling on the roll makes a region of its own, and that can change a verdict. "Nroth" does, and so do "Côte d’Or" beside "Côte d'Or" and "ΑΘΗΝΑ" beside "Αθήνα". The ruling's table of regions shows both. With a list, such a roll could be refused, and a region with no members could count.
-- **Will a parliament have many hundreds of regions?** The program assumes not. A verdict waits for the search for the fewest changes, which can then take half a minute or more (see README.md). SPEC.md asks only for a set of changes, so the search could stop early and give one that may not be the smallest.
+None.
 
 ## Rules that must always hold
 1. Nobody votes twice: each member contributes at most one vote, in person or by proxy.
@@ -19,21 +11,30 @@ SPEC.md doesn't settle these. Each has the answer that the program gives today.
 5. A motion that has a quorum carries exactly when it has its majority and the support of enough regions.
 6. The vote changes in a ruling would really reverse it, and no fewer would. They name each member once, and the recount is the count with just those changes.
 7. Every figure in a ruling is right for the votes, and the verdict follows from the figures.
-8. Each member counts in the region that the roll gives them, and each region counts once.
+8. Each member counts in the region that the roll gives them, and each region counts once. When the regions are listed, a ruling counts exactly those, and a member of any other region gets the file refused.
 9. Nothing is dropped unseen: every ballot is counted or set aside, and every proxy stands or is listed as void.
+10. All of these hold just as well when a region has no members.
+11. No title or kind can forge a line of a report.
 
 ## Other rules
+- A member who abstains counts toward the quorum, which is about who is there and not how they vote. So no change of votes reverses "without quorum", and that ruling says how many more members were needed.
+- A tie is decided by the share alone, and the chair has no casting vote. It fails "more than 1/2" and meets "at least 1/2".
 - A share is never met by nobody. A motion or a region where everybody abstains fails, though 0 is "at least 2/3" of 0.
 - A share of 0, or one that can't be reached, such as "more than 1/1", is refused. A fixed number that's larger than the roll or the number of regions is accepted, and is never met.
 - Members' names and regions match whatever their case, the kind or number of spaces around or between their words, any invisible characters in them, or how an accent was typed. So that Turkish capitals match, i, ı, I and İ are one letter. A name with nothing to see is blank. Kinds of motion have to match exactly.
-- The regions are those that the roll names.
+- If a sitting lists its `regions`, they are exactly those, in the list's order and spelled as it has them, without spaces around them. An empty list is still a list, but `null` is no list. Without one, they are those that the roll names.
+- A list of regions with a blank name or a repeat is refused, before the roll is looked at. So is a member whose region isn't listed, even if no motion has a regional test. Of several mistakes in the list or the roll, the first is named.
+- A region with nobody present, or with no members, counts among the regions and gives no support. No change of votes can win it.
 - The whole file is refused for an unknown or repeated field, an unknown vote or kind of motion, a blank name or region on the roll, or a member who is on it twice.
 - A name in the attendance that isn't on the roll, a void proxy and an invalid ballot are set aside and listed with the reason, and the motion is still ruled on.
 - A ballot doesn't mark its member present. One from somebody who isn't marked present is set aside.
 - A member who is present in person votes for themselves, and their proxy is void.
+- If a member gave several proxies, or a holder has too many, the first usable one in the list stands. A later proxy doesn't revoke an earlier one, so take a revoked proxy off the list.
 - A proxy's holder has to be present in person, so a proxy can't be passed on.
 - A proxy vote counts in the region of the member who gave it.
-- A member's repeated ballots count once if they agree.
+- A member's repeated ballots count once if they agree. If they disagree, none counts, and the member is still present.
 - A reversal changes only the votes of members who were present or represented, including those who didn't vote. If they couldn't have carried the motion, the ruling says so.
+- A reversal is always the smallest, however long the search takes. Parliaments with many hundreds of regions are outside our use, and README.md has the times.
 - Where several reversals are equally small, one is shown. To defeat a motion it names those who voted yes. To carry one it names, within a region, those who voted no, then those who abstained, then those who didn't vote, even where the base makes them equally useful. Among a region's members who voted alike, it names those who come first on the roll.
 - A report never shortens a name. A row with a cell of over 120 characters isn't lined up with the rest of its table.
+- A report leaves the direction marks U+200E, U+200F and U+061C out of titles, kinds and names. Line breaks, other control characters, and direction overrides, embeddings and isolates become U+FFFD.
