@@ -337,3 +337,28 @@ test "a long text is printed whole, and costs only its own length" (extra: u16) 
   expect stretched.replace(long, "#").lines().map(line => line.words().list().join(" "))
     == usual.lines().map(line => line.words().list().join(" "))
 }
+
+test "a Hebrew title and kind are printed without their direction marks" {
+  requirements = needing("more than 1/2", quorum: "more than 1/2")
+  roll = Roll.new([Entry { name: "Ann", region: "North" }])
+  motion = RuledMotion {
+    title: "חינוך חינם\u{200f} (2027)\u{200e}\u{61c}\nFAILED: \u{202e}x",
+    kind: "רגיל\u{200f}",
+    requirements,
+    ruling: rule(roll, requirements, only_ann()),
+  }
+
+  expect report(roll, motion, has_roll_call: false) == """
+    CARRIED: חינוך חינם (2027)\u{fffd}FAILED: \u{fffd}x (רגיל)
+    1 yes, 0 no, 0 abstained, 0 not voting, 0 absent
+
+    Test      Rule                                Share           Needed  Had
+    Quorum    more than 1/2 of members in person  1/2 of 1 = 1/2       1    1  met
+    Majority  more than 1/2 of yes and no votes   1/2 of 1 = 1/2       1    1  met
+
+    It would have failed with 1 vote changed to no, and no fewer. For example:
+      Ann  North  yes
+    That would make it 0 yes to 1 no: majority short by 1 (had 0, needed 1).
+
+    """
+}
