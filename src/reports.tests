@@ -328,14 +328,18 @@ fn report_with(text: Str, place: Place) -> Text {
   report(roll, RuledMotion { title, kind, requirements, ruling }, has_roll_call: true)
 }
 
+// A report's lines, without the padding that lines up its tables.
+fn words_by_line(text: Str) -> List<Text> {
+  text.lines().map(line => line.words().list().join(" "))
+}
+
 test "a long text is printed whole, and costs only its own length" (extra: u16) {
   place = each(Place.all)
   long = each("x", "語").repeat(1_000 + Int(extra))
   stretched = report_with(long, place)
   usual = report_with("#", place)
   expect stretched.size <= usual.size + usual.count("#") * long.size
-  expect stretched.replace(long, "#").lines().map(line => line.words().list().join(" "))
-    == usual.lines().map(line => line.words().list().join(" "))
+  expect words_by_line(stretched.replace(long, "#")) == words_by_line(usual)
 }
 
 test "a Hebrew title and kind are printed without their direction marks" {
@@ -361,4 +365,29 @@ test "a Hebrew title and kind are printed without their direction marks" {
     That would make it 0 yes to 1 no: majority short by 1 (had 0, needed 1).
 
     """
+}
+
+// What a report shows for each character of a sitting's free text.
+fn printed_as(char: Char) -> Text {
+  match Int(char) {
+    0x200e | 0x200f | 0x61c => ""  // direction marks
+    0..=0x1f | 0x7f..=0x9f | 0x2028 | 0x2029 => "\u{fffd}"  // controls and line breaks
+    0x202a..=0x202e | 0x2066..=0x2069 => "\u{fffd}"  // embeddings, overrides and isolates
+    0x10_fe80..=0x10_feff => "\u{fffd}"  // Stet's stand-ins for bytes that aren't UTF-8
+    else => "{char}"
+  }
+}
+
+test "every character is printed by one rule wherever it's typed, and none starts a line" {
+  set_time_limit(120s)
+  var typed = "", printed = ""
+  for code in 0..=0x10_ffff {
+    char = Char.of(u32(code)) else continue
+    typed.push_char(char)
+    printed.add(printed_as(char))
+  }
+
+  place = each(Place.all)
+  expect words_by_line(report_with(typed, place).replace(printed, "#"))
+    == words_by_line(report_with("#", place))
 }
