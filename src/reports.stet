@@ -1,8 +1,7 @@
 // Writes a ruling out so that a delegate can check it with a pencil.
 //
-// Names come from the papers, so each goes through `format_table` or `replace_control_chars`.
-// Otherwise one with a line break in it could forge a verdict.
-import printf { replace_control_chars }
+// Titles, kinds and names come from the papers, so each goes through `format_table`, which makes it
+// safe to print. Otherwise one with a line break in it could forge a verdict.
 import unicode { Align, format_table }
 import ./counts { Count, Hurdle, Majority, RegionalCount, Requirements, Verdict }
 import ./reversals { Reversal }
@@ -38,9 +37,9 @@ table stance_words(stance: Stance) -> Str {
 
 pub fn report(roll: Roll, motion: RuledMotion, has_roll_call: Bool) -> Text {
   ruling = motion.ruling
-  title = replace_control_chars("{motion.title} ({motion.kind})")
+  heading = "{headline(ruling.count.verdict)}: {motion.title} ({motion.kind})"
   var sections: List<Text> = [
-    "{headline(ruling.count.verdict)}: {title}\n{tally_words(ruling.count.tally)}\n",
+    format_table([[heading], [tally_words(ruling.count.tally)]], []),
     tests_table(motion.requirements, ruling.count),
   ]
   if motion.requirements.regional is some(support) and ruling.count.regional is some(regional) {
