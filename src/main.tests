@@ -49,6 +49,18 @@ test "a mistake in the file is named, and nothing is ruled on" with scenarios {
   })
 }
 
+test "a misspelled region doesn't carry a motion" with scenarios {
+  with_tool(() => {
+    input = example_text().replace(`"Ben", "region": "North"`, `"Ben", "region": "Nroth"`)
+    result = run_command("", input: input)
+    expect not result.stdout.contains("CARRIED: Two-year terms")
+    expect result == CommandResult {
+      exit_code: 1,
+      stderr: "carry: Ben's region, \"Nroth\", isn't on the list of regions\n",
+    }
+  })
+}
+
 test "a wrong option is refused, and nothing is ruled on" with scenarios {
   with_tool(() => {
     result = run_command("sitting.json --short")
