@@ -1,4 +1,5 @@
 // These tests run the real main on a simulated machine.
+import json
 import server/scenarios { CommandResult, run_command }
 
 const example: [u8] = embed "../examples/sitting.json"
@@ -84,4 +85,25 @@ test "a damaged file is refused or ruled on, and never crashes" (position: u16, 
   for motion in sitting.motions {
     expect report(sitting.roll, motion, has_roll_call: true).contains("Roll call:")
   }
+}
+
+// A typo drops a letter, adds a character, or does both.
+test "no typo in one of the example's regions changes a ruling" (
+  mention: u8,
+  position: u8,
+  drops: Bool,
+  added: Char?,
+) {
+  region = each("North", "Coast", "Islands")
+  at = Int(position) % region.size
+  typo =
+    region[..at] + (added.map(char => "{char}") else "") + region[if drops { at + 1 } else { at }..]
+  around = example_text().split_text(json.quote(region)).map(part => "{part}")
+  gap = 1 + Int(mention) % (around.size - 1)
+  input = around[..gap].join(json.quote(region))
+    + json.quote(typo)
+    + around[gap..].join(json.quote(region))
+
+  sitting = Sitting.from_json(input) catch _ { return }
+  expect sitting.motions == Sitting.from_json(example).motions
 }
