@@ -29,18 +29,18 @@ pub type Roll {
   pub readonly members: List<Member> = [],
   pub readonly regions: List<Text> = [],
   positions: Map<Text, Size> = Map(),
+  region_positions: Map<Text, Size> = Map(),
 }
   claim every member in @members { member.region < @regions.size }
   // The index has each member's name, and nothing else. So nobody has two places on the roll.
   claim every at, member in @members { @positions.get(name_key(member.name)) == at }
   claim every key, at in @positions { at < @members.size and name_key(@members[at].name) == key }
-  // A region that was doubled, or had no members, would change how many regions a motion needs.
+  // A region that was doubled would change how many regions a motion has, and how many it needs.
   claim every later in 0..@regions.size {
     every earlier in 0..later { name_key(@regions[earlier]) != name_key(@regions[later]) }
   }
-  claim every region in 0..@regions.size {
-    any member in @members { member.region == region }
-  }
+  claim every at, region in @regions { @region_positions.get(name_key(region)) == at }
+  claim every key, at in @region_positions { at < @regions.size and name_key(@regions[at]) == key }
 
 spec fn is_blank(typed: Str) -> Bool { name_key(unicode.trim(typed)).is_empty() }
 
@@ -48,58 +48,76 @@ spec fn is_same_name(a: Str, b: Str) -> Bool {
   name_key(unicode.trim(a)) == name_key(unicode.trim(b))
 }
 
-// The regions are those that the entries name, in the order that they first appear.
-pub fn Roll.new(entries: [Entry]) -> Roll fails RollError {
-  // Only a blank or a repeated name is refused.
-  claim succeeds == every at, entry in entries {
+// Whether every entry has a name and a region, and nobody is there twice.
+spec fn are_sound(entries: [Entry]) -> Bool {
+  every at, entry in entries {
     not is_blank(entry.name)
       and not is_blank(entry.region)
       and every earlier in entries[..at] { not is_same_name(earlier.name, entry.name) }
   }
+}
 
-  claim if succeeds { result.members.size == entries.size }
+// Whether the roll has just these members, each in the region that their entry names.
+spec fn has_members(roll: Roll, entries: [Entry]) -> Bool {
+  roll.members.size == entries.size and every at, member in roll.members {
+    member.name == unicode.trim(entries[at].name)
+      and name_key(roll.regions[member.region]) == name_key(unicode.trim(entries[at].region))
+  }
+}
+
+// Whether two members are counted together exactly when their entries name the same region.
+spec fn groups_by_region(roll: Roll, entries: [Entry]) -> Bool {
+  every a, first in roll.members {
+    every b, second in roll.members {
+      (first.region == second.region) == is_same_name(entries[a].region, entries[b].region)
+    }
+  }
+}
+
+// The regions are those that the entries name, in the order that they first appear.
+pub fn Roll.new(entries: [Entry]) -> Roll fails RollError {
+  // Only a blank or a repeated name is refused.
+  claim succeeds == are_sound(entries)
   claim if succeeds {
-    every at, member in result.members {
-      member.name == unicode.trim(entries[at].name)
-        and name_key(result.regions[member.region]) == name_key(unicode.trim(entries[at].region))
+    has_members(result, entries) and groups_by_region(result, entries)
+  }
+
+  claim if succeeds {
+    every region in 0..result.regions.size {
+      any member in result.members { member.region == region }
     }
   }
 
-  // Two members are counted together exactly when their entries name the same region.
-  claim if succeeds {
-    every a, first in result.members {
-      every b, second in result.members {
-        (first.region == second.region) == is_same_name(entries[a].region, entries[b].region)
-      }
-    }
-  }
-
-  var roll = Roll {}, region_positions = Map<Text, Size>()
+  var roll = Roll {}
   for at, entry in entries {
-    invariant roll.members.size == at
-    invariant every region, name in roll.regions { region_positions.get(name_key(name)) == region }
-    invariant every key, region in region_positions {
-      region < roll.regions.size and name_key(roll.regions[region]) == key
+    invariant has_members(roll, entries[..at])
+    invariant every region in 0..roll.regions.size {
+      any member in roll.members { member.region == region }
     }
 
-    invariant every done, member in roll.members {
-      member.name == unicode.trim(entries[done].name)
-        and name_key(roll.regions[member.region]) == name_key(unicode.trim(entries[done].region))
-    }
-
-    name = unicode.trim(entry.name)
-    region_name = unicode.trim(entry.region)
-    if name_key(name).is_empty() { fail RollError.blank_name(at) }
-    if name_key(region_name).is_empty() { fail RollError.blank_region(name) }
-    if roll.find(name) is not none { fail RollError.listed_twice(name) }
-
-    region = region_positions.get_or_insert(name_key(region_name), roll.regions.size)
-    if region == roll.regions.size { roll.regions.push(region_name) }
-    roll.positions[name_key(name)] = at
-    roll.members.push(Member { name, region })
+    roll.enroll(entry)
   }
 
   roll
+}
+
+// Adds a member, and their region too if it's new.
+fn Roll.enroll(edit self, entry: Entry) fails RollError {
+  name = unicode.trim(entry.name)
+  region_name = unicode.trim(entry.region)
+  if name_key(name).is_empty() { fail RollError.blank_name(@members.size) }
+  if name_key(region_name).is_empty() { fail RollError.blank_region(name) }
+  if @find(name) is not none { fail RollError.listed_twice(name) }
+
+  region = @find_or_add_region(region_name)
+  @positions[name_key(name)] = @members.size
+  @members.push(Member { name, region })
+}
+
+fn Roll.find_or_add_region(edit self, name: Str) -> Size {
+  region = @region_positions.get_or_insert(name_key(name), @regions.size)
+  if region == @regions.size { @regions.push(name) }
+  region
 }
 
 pub fn Roll.find(self, name: Str) -> Size? {
