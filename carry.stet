@@ -17,6 +17,7 @@ pub type Roll = rolls.Roll
 pub type Entry = rolls.Entry
 pub type Member = rolls.Member
 pub type RollError = rolls.RollError
+pub type RegionError = rolls.RegionError
 
 // The standing orders.
 pub type Requirements = counts.Requirements

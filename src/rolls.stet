@@ -23,6 +23,22 @@ pub RollError is Shown {
   }
 }
 
+// These aren't cases of RollError, so that a caller who has no list needn't handle them.
+pub type RegionError =
+  | blank(position: Size)
+  | listed_twice(region: Text)
+  | not_listed(member: Text, region: Text)
+
+pub RegionError is Shown {
+  fn text(self) -> Text {
+    match self {
+      :blank(position) => "region {position + 1} of the list of regions has no name"
+      :listed_twice(region) => "{region} is on the list of regions twice"
+      :not_listed(member, region) => "{member}'s region, \"{region}\", isn't on the list of regions"
+    }
+  }
+}
+
 // Names are typed by hand, so they're compared by `name_key`. Otherwise "north" would be a region
 // beside "North", and "ann" a second vote for Ann.
 pub type Roll {
@@ -74,7 +90,27 @@ spec fn groups_by_region(roll: Roll, entries: [Entry]) -> Bool {
   }
 }
 
-// The regions are those that the entries name, in the order that they first appear.
+// Whether every region has a name, and none is there twice.
+spec fn is_sound_list(regions: [Text]) -> Bool {
+  every at, region in regions {
+    not is_blank(region) and every earlier in regions[..at] { not is_same_name(earlier, region) }
+  }
+}
+
+spec fn are_all_listed(entries: [Entry], regions: [Text]) -> Bool {
+  every entry in entries {
+    any region in regions { is_same_name(region, entry.region) }
+  }
+}
+
+// Whether the roll has just these regions, in this order and spelling.
+spec fn has_regions(roll: Roll, regions: [Text]) -> Bool {
+  roll.regions.size == regions.size
+    and every at, region in roll.regions { region == unicode.trim(regions[at]) }
+}
+
+// The regions are those that the entries name, in the order that they first appear. So a misspelled
+// one is a region of its own, which can change a verdict. `Roll.with_regions` refuses it.
 pub fn Roll.new(entries: [Entry]) -> Roll fails RollError {
   // Only a blank or a repeated name is refused.
   claim succeeds == are_sound(entries)
@@ -96,6 +132,38 @@ pub fn Roll.new(entries: [Entry]) -> Roll fails RollError {
     }
 
     roll.enroll(entry)
+  }
+
+  roll
+}
+
+// The regions are exactly those listed, in the list's order, whether or not they have members.
+pub fn Roll.with_regions(entries: [Entry], regions: [Text]) -> Roll fails RollError | RegionError {
+  claim succeeds
+    == (is_sound_list(regions) and are_sound(entries) and are_all_listed(entries, regions))
+  claim if succeeds { has_regions(result, regions) }
+  claim if succeeds {
+    has_members(result, entries) and groups_by_region(result, entries)
+  }
+
+  var roll = Roll {}
+  for at, region in regions {
+    invariant roll.members.is_empty() and has_regions(roll, regions[..at])
+    invariant is_sound_list(regions[..at])
+
+    name = unicode.trim(region)
+    if name_key(name).is_empty() { fail RegionError.blank(at) }
+    if roll.find_or_add_region(name) < at { fail RegionError.listed_twice(name) }
+  }
+
+  for at, entry in entries {
+    invariant has_regions(roll, regions) and has_members(roll, entries[..at])
+    invariant are_sound(entries[..at])
+
+    roll.enroll(entry)
+    if roll.regions.size > regions.size {
+      fail RegionError.not_listed(roll.members[at].name, entry.region)
+    }
   }
 
   roll

@@ -2,6 +2,10 @@ fn roll_of(lines: [(Str, Str)]) -> Roll {
   Roll.new(lines.map(((name, region)) => Entry { name, region }))
 }
 
+fn listed_roll(regions: [Text], lines: [(Str, Str)]) -> Roll {
+  Roll.with_regions(lines.map(((name, region)) => Entry { name, region }), regions)
+}
+
 test "a name is found however it's capitalized, spaced or accented" {
   roll = roll_of([("Ann", "North"), ("Zoë", "South")])
   expect roll.find(each("Zoë", " ZOË ", "zoe\u{308}")) == 1
@@ -45,6 +49,41 @@ test "a name or a region with nothing to see is blank" {
   expect roll_of([("Ann", "\u{200b} \u{200b}")]) fails :blank_region("Ann")
 }
 
+test "listed regions keep the list's order and spelling, even if they have no members" {
+  roll = listed_roll(
+    ["Islands", " The Coast\u{a0}", "North"],
+    [("Ann", "north "), ("Bo", "THE\u{a0}COAST"), ("Cy", "the coast\u{200e}")],
+  )
+  expect roll.regions == ["Islands", "The Coast", "North"]
+  expect roll.members.map(member => member.region) == [2, 1, 1]
+}
+
+test "the first member whose region isn't listed is named, with the region as it was typed" {
+  lines = [("Ann", "Côte d'Or"), (" Bartholomew", " Côte d’Or"), ("Cy", "Jrua"), ("Di", "")]
+  expect listed_roll(["Côte d'Or", "Jura"], lines) fails RegionError.not_listed(
+    "Bartholomew",
+    " Côte d’Or",
+  )
+}
+
+test "an empty list is still a list" {
+  expect listed_roll([], [("Ann", "North")]) fails RegionError.not_listed("Ann", "North")
+  expect listed_roll([], []).regions.is_empty()
+}
+
+test "a list with a blank or a repeat is refused, whatever the roll has" {
+  expect listed_roll(["North", each("", " \u{200b}")], [("", "")]) fails RegionError.blank(1)
+  expect listed_roll(["North", "Coast", "NORTH "], []) fails RegionError.listed_twice("NORTH")
+}
+
+test "a roll's own mistakes are still refused when the regions are listed" {
+  expect listed_roll(["North"], [("Ann", "North"), ("ann", "North")]) fails RollError.listed_twice(
+    "ann"
+  )
+  expect listed_roll(["North"], [("Ann", "North"), (" ", "North")]) fails RollError.blank_name(1)
+  expect listed_roll(["North"], [("Ann", " ")]) fails RollError.blank_region("Ann")
+}
+
 // The claims take "the same name" from the code, so the tests below say what it means to a reader.
 
 // Checks that these are taken for one member and one region, or else for two of each.
@@ -53,8 +92,12 @@ fn check_spellings(first: Str, second: Str, are_same: Bool) {
   expect (roll_of([(first, "North")]).find(second) == 0) == are_same
   if are_same {
     expect roll_of([(first, "North"), (second, "South")]) fails :listed_twice(_)
+    expect listed_roll([first], [("Ann", second)]).members[0].region == 0
+    expect listed_roll([first, second], []) fails RegionError.listed_twice(_)
   } else {
     expect roll_of([(first, "North"), (second, "South")]).members.size == 2
+    expect listed_roll([first], [("Ann", second)]) fails RegionError.not_listed(_, _)
+    expect listed_roll([first, second], []).regions.size == 2
   }
 }
 
