@@ -3,7 +3,8 @@
 import carry { Ballot, Entry, Majority, Papers, Quorum, Requirements, Roll, Share, rule }
 
 fn main() {
-  roll = Roll.new(["Ann", "Bo", "Cy"].map(name => Entry { name, region: "North" }))
+  entries = ["Ann", "Bo", "Cy"].map(name => Entry { name, region: "North" })
+  roll = Roll.with_regions(entries, ["North"])
   requirements = Requirements {
     quorum: Quorum { minimum: :number(2), counts_proxies: false },
     majority: Majority {

@@ -15,6 +15,7 @@
       "proxies": {"max_held": 1}
     }
   },
+  "regions": ["North", "Coast", "Islands"],
   "roll": [
     {"name": "Amara", "region": "North"},
     {"name": "Ben", "region": "North"},

@@ -33,6 +33,13 @@ test "a mistake in the file is named, and nothing is ruled on" with scenarios {
     (`"name": "Ben"`, `"name": "amara"`, "amara is on the roll twice"),
     (`"name": "Ben"`, `"name": " "`, "member 2 of the roll has no name"),
     (`"Ben", "region": "North"`, `"Ben", "region": ""`, "Ben has no region"),
+    (`"Islands"]`, `"Islands", "NORTH "]`, "NORTH is on the list of regions twice"),
+    (`"Islands"]`, `"Islands", " \u200b"]`, "region 4 of the list of regions has no name"),
+    (
+      `["North", "Coast", "Islands"]`,
+      `[]`,
+      `Amara's region, "North", isn't on the list of regions`,
+    ),
     (
       `"kind": "constitutional"`,
       `"kind": "special"`,
@@ -59,6 +66,50 @@ test "a misspelled region doesn't carry a motion" with scenarios {
       exit_code: 1,
       stderr: "carry: Ben's region, \"Nroth\", isn't on the list of regions\n",
     }
+  })
+}
+
+test "a report has the regions in the list's order and spelling" with scenarios {
+  input = example_text()
+    .replace(`["North", "Coast", "Islands"]`, `["Islands", " The Coast ", "North"]`)
+    .replace(`"Amara", "region": "North"`, `"Amara", "region": "north "`)
+    .replace(`"Elif", "region": "Coast"`, `"Elif", "region": "THE COAST"`)
+    .replace(`"Finn", "region": "Coast"`, `"Finn", "region": "The\u00a0Coast"`)
+    .replace(`"Grace", "region": "Coast"`, `"Grace", "region": "the coast\u200e"`)
+  with_tool(() => {
+    reports = run_command("", input: input).stdout
+    expect reports.split_text("\n{"=".repeat(80)}\n").get(1) == """
+      FAILED: Two-year terms (constitutional)
+      7 yes, 1 no, 1 abstained, 0 not voting, 1 absent
+
+      Test      Rule                                   Share              Needed  Had
+      Quorum    at least 2/3 of members in person      2/3 of 10 = 6 2/3       7    8  met
+      Majority  at least 2/3 of votes and abstentions  2/3 of 9 = 6            6    7  met
+      Regions   at least 3 regions                                             3    2  short by 1
+
+      A region supports it with more than 1/2 of yes and no votes there:
+      Region     Yes  No  Abstained  Not voting  Absent  Share         Needed
+      Islands      1   1          0           0       1  1/2 of 2 = 1       2  short by 1
+      The Coast    2   0          1           0       0  1/2 of 2 = 1       2  met
+      North        4   0          0           0       0  1/2 of 4 = 2       3  met
+
+      It would have carried with 1 vote changed to yes, and no fewer. For example:
+        Hamza  Islands  no
+      That would make it 8 yes to 0 no: majority met (had 8, needed 6), regions met (had 3, needed 3).
+
+      Roll call:
+        Amara  North      yes
+        Ben    North      yes
+        Chloé  North      yes
+        Dev    North      yes        proxy held by Amara
+        Elif   The Coast  yes
+        Finn   The Coast  yes
+        Grace  The Coast  abstained
+        Hamza  Islands    no
+        Isla   Islands    yes
+        Jun    Islands    absent
+
+      """
   })
 }
 

@@ -3,11 +3,12 @@ import json { Json }
 import ./attendance { Proxy }
 import ./ballots { Ballot }
 import ./counts { Requirements }
-import ./rolls { Entry, Roll, RollError }
+import ./rolls { Entry, RegionError, Roll, RollError }
 import ./rulings { Papers, Ruling, rule }
 
 data SittingFile is Json {
   standing_orders: Map<Text, Requirements>,
+  regions: List<Text>?,
   roll: List<Entry>,
   present: List<Text>,
   proxies: List<Proxy> = [],
@@ -34,10 +35,15 @@ pub UnknownKind is Shown {
   }
 }
 
-pub fn Sitting.from_json(source: [u8]) -> Sitting fails json.Error | RollError | UnknownKind {
+pub fn Sitting.from_json(source: [u8]) -> Sitting
+    fails json.Error | RollError | RegionError | UnknownKind {
   // An unknown field is refused, or a misspelled "regional" would silently drop that test.
   file = json.decode_strict<SittingFile>(source)
-  roll = Roll.new(file.roll)
+  roll = if file.regions is some(regions) {
+    Roll.with_regions(file.roll, regions)
+  } else {
+    Roll.new(file.roll)
+  }
 
   var motions = List<RuledMotion>()
   for motion in file.motions {

@@ -67,3 +67,16 @@ test "a motion of an unknown kind is refused" {
     kind: "ordinary",
   }
 }
+
+test "a region that isn't listed is refused, even if no motion has a regional test" {
+  source = [
+    `{"standing_orders": {}, "regions": ["North"], "roll": [{"name": "Ann", "region": "Nroth"}],`,
+    ` "present": [], "motions": []}`,
+  ].join("\n")
+  expect Sitting.from_json(source) fails RegionError.not_listed("Ann", "Nroth")
+}
+
+test "without a list, the regions are those that the roll names" {
+  field = each("", `"regions": null, `)
+  expect read_with(`"roll":`, field + `"roll":`).roll.regions == ["North", "South"]
+}
