@@ -136,6 +136,25 @@ pub spec fn follows_from_hurdles(count: Count) -> Bool {
       == (count.quorum.is_cleared() and count.majority.is_cleared() and has_support)
 }
 
+// A region with no members has a row of zeros and needs 1, in the count of any votes at all. So it
+// never gives its support, in a ruling or in a recount.
+pub proof fn empty_region_gives_no_support(
+  count: Count,
+  requirements: Requirements,
+  seats: [Seat],
+  region_count: Size,
+  region: Size,
+) {
+  require is_count_of(count, requirements, seats, region_count)
+  require region < region_count, every seat in seats { seat.region != region }
+  claim if count.regional is some(regional) {
+    row = regional.regions[region]
+    row.tally == Tally {} and row.majority == Hurdle { count: 0, base: 0, needed: 1 }
+  }
+
+  prove in_region(seats, region).is_empty()
+}
+
 fn Quorum.hurdle(self, seats: [Seat]) -> Hurdle {
   claim shows(result, @minimum, attending(self, seats), seats.size)
   claim result.is_cleared() == has_quorum(self, seats)

@@ -210,6 +210,72 @@ test "a carried motion's report has each figure in its own place" {
     """
 }
 
+// Highlands has no members. Everybody but Flo, of the Islands, votes yes.
+fn report_with_empty_region(regions_needed: Str, flo: Vote) -> Text {
+  names: List<Text> = ["Ann", "Bo", "Cy", "Di", "Ed", "Flo"]
+  homes = ["North", "North", "Coast", "Coast", "Islands", "Islands"]
+  entries = List.filled_by(names.size, at => Entry { name: names[at], region: homes[at] })
+  roll = Roll.with_regions(entries, ["North", "Highlands", "Coast", "Islands"]) catch _ {
+    panic("the roll is valid")
+  }
+
+  half = "more than 1/2"
+  requirements = with_regions(needing(half, quorum: half), regions_needed, majority(half))
+  ballots = names.map(member => Ballot { member, vote: if member == "Flo" { flo } else { :yes } })
+  ruling = rule(roll, requirements, Papers { present: names, ballots })
+  report(
+    roll,
+    RuledMotion { title: "Votes at 16", kind: "federal", requirements, ruling },
+    has_roll_call: false,
+  )
+}
+
+test "a region with no members counts among the regions, and gives no support" {
+  expect report_with_empty_region("at least 2/3", flo: :no) == """
+    FAILED: Votes at 16 (federal)
+    5 yes, 1 no, 0 abstained, 0 not voting, 0 absent
+
+    Test      Rule                                Share             Needed  Had
+    Quorum    more than 1/2 of members in person  1/2 of 6 = 3           4    6  met
+    Majority  more than 1/2 of yes and no votes   1/2 of 6 = 3           4    5  met
+    Regions   at least 2/3 of regions             2/3 of 4 = 2 2/3       3    2  short by 1
+
+    A region supports it with more than 1/2 of yes and no votes there:
+    Region     Yes  No  Abstained  Not voting  Absent  Share         Needed
+    North        2   0          0           0       0  1/2 of 2 = 1       2  met
+    Highlands    0   0          0           0       0  1/2 of 0 = 0       1  short by 1
+    Coast        2   0          0           0       0  1/2 of 2 = 1       2  met
+    Islands      1   1          0           0       0  1/2 of 2 = 1       2  short by 1
+
+    It would have carried with 1 vote changed to yes, and no fewer. For example:
+      Flo  Islands  no
+    That would make it 6 yes to 0 no: majority met (had 6, needed 4), regions met (had 3, needed 3).
+
+    """
+}
+
+test "no change of votes wins a region with no members" {
+  expect report_with_empty_region("at least 1/1", flo: :yes) == """
+    FAILED: Votes at 16 (federal)
+    6 yes, 0 no, 0 abstained, 0 not voting, 0 absent
+
+    Test      Rule                                Share         Needed  Had
+    Quorum    more than 1/2 of members in person  1/2 of 6 = 3       4    6  met
+    Majority  more than 1/2 of yes and no votes   1/2 of 6 = 3       4    6  met
+    Regions   at least 1/1 of regions             1/1 of 4 = 4       4    3  short by 1
+
+    A region supports it with more than 1/2 of yes and no votes there:
+    Region     Yes  No  Abstained  Not voting  Absent  Share         Needed
+    North        2   0          0           0       0  1/2 of 2 = 1       2  met
+    Highlands    0   0          0           0       0  1/2 of 0 = 0       1  short by 1
+    Coast        2   0          0           0       0  1/2 of 2 = 1       2  met
+    Islands      2   0          0           0       0  1/2 of 2 = 1       2  met
+
+    No change of votes would carry it, even if all those present or represented voted yes.
+
+    """
+}
+
 // The row that begins with this word, with single spaces between its words.
 fn row_of(text: Str, first: Str) -> Text {
   row = text.lines().first_where(line => line.starts_with("{first} ")) else panic("no such row")

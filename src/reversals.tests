@@ -142,6 +142,20 @@ fn World.needing_a_share(self, seed: u64) -> World {
   World { ..self, regions_needed: :share(random_majority(edit rng).share) }
 }
 
+// Adds one to three regions with no members, anywhere among the others.
+fn World.with_empty_regions(take self, seed: u64) -> World {
+  var rng = random.new(seed +% 1)
+  for _ in 0..1 + rng.below(3) {
+    @region_count += 1
+    empty = rng.below(@region_count)
+    for edit seat in @seats {
+      if seat.region >= empty { seat.region += 1 }
+    }
+  }
+
+  self
+}
+
 test "in a tiny parliament, no smaller set of any changes reverses the verdict" {
   set_time_limit(120s)
   for seed in 0..10_000 {
@@ -172,12 +186,32 @@ test "with up to eight regions, no smaller set of members could reverse it by ch
   }
 }
 
+test "when some regions have no members, no smaller set of any changes reverses it" {
+  set_time_limit(120s)
+  for seed in 0..3_000 {
+    world = random_world(u64(seed), 3, 2).with_empty_regions(u64(seed))
+    world.check_reversal(tries_every_vote: true)
+    world.needing_a_share(u64(seed)).check_reversal(tries_every_vote: true)
+  }
+}
+
+test "with up to eight regions and some empty ones, no fewer could reverse it by changing sides" {
+  set_time_limit(120s)
+  for seed in 0..3_000 {
+    world = random_world(u64(seed), 8, 2).with_empty_regions(u64(seed))
+    world.check_reversal(tries_every_vote: false)
+    world.needing_a_share(u64(seed)).check_reversal(tries_every_vote: false)
+  }
+}
+
 // The proofs are about calls that return, so this looks for a search whose answer fails its
 // recount.
 test "with dozens of regions, a reversal is found whenever full support would carry it" {
   set_time_limit(120s)
+  has_empty_regions = each(false, true)
   for seed in 0..1_000 {
     var world = random_world(u64(seed), 60, 12)
+    if has_empty_regions { world = world.with_empty_regions(u64(seed)) }
     if seed % 2 == 0 { world = world.needing_a_share(u64(seed)) }
     carried = world.carries()
     if world.reversal() is some(reversal) {

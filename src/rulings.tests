@@ -1,5 +1,5 @@
 import ./attendance { ProxyRules }
-import ./fixtures { needing, small_roll }
+import ./fixtures { majority, needing, small_roll, with_regions }
 import ./seats { Tally }
 
 fn papers() -> Papers {
@@ -49,4 +49,12 @@ test "strangers and repeated names don't make a quorum" {
   ruling = rule(small_roll(), allowing_proxies(), padded)
   expect ruling.count.verdict == :without_quorum
   expect ruling.strangers == ["Zed"]
+}
+
+test "regions with no members at all still get a ruling" {
+  roll = Roll.with_regions([], ["North", "South"])
+  requirements = with_regions(needing("more than 1/2"), "at least 1/2", majority("at least 1/2"))
+  ruling = rule(roll, requirements, papers())
+  expect ruling.count.verdict == :without_quorum and ruling.reversal is none
+  expect ruling.count.regional?.regions.size == 2
 }
