@@ -8,15 +8,37 @@ cd user
 stet add "$library" youth/carry
 
 cat > src/main.stet <<'END'
-import youth/carry { Sitting, report }
+import youth/carry { Entry, RegionError, Roll, Sitting, report }
 
 const source: [u8] = embed "sitting.json"
+
+// A caller who gives no list has only these refusals to handle.
+fn without_list(entries: [Entry]) -> Text {
+  roll = Roll.new(entries) catch e {
+    return match e {
+      :blank_name(_) | :blank_region(_) => "blank"
+      :listed_twice(_) => "repeat"
+    }
+  }
+
+  "regions: {roll.regions.join(", ")}"
+}
+
+fn with_list(entries: [Entry]) -> Text {
+  roll = Roll.with_regions(entries, ["North"]) catch RegionError(e) { return "{e}" }
+  "regions: {roll.regions.join(", ")}"
+}
 
 fn main() {
   sitting = Sitting.from_json(source)
   Console.print(report(sitting.roll, sitting.motions[0], has_roll_call: false))
+  entries = [Entry { name: "Ann", region: "North" }, Entry { name: "Ben", region: "Nroth" }]
+  Console.print(without_list(entries))
+  Console.print(with_list(entries))
 }
 END
 cp "$library/examples/sitting.json" src
 stet run > out
 grep -qx 'CARRIED: Free buses for under-18s (ordinary)' out
+grep -qx 'regions: North, Nroth' out
+grep -qx "Ben's region, \"Nroth\", isn't on the list of regions" out

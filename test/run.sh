@@ -29,6 +29,17 @@ expect_line '7500 yes, 12500 no'
 expect_line 'It would have carried with 2501 votes changed to yes'
 expect_line 'That would make it 10001 yes to 9999 no'
 
+# With those regions listed, and 200 more that have no members, 151 more have to be won.
+awk 'BEGIN {
+  printf "{\"regions\": ["
+  for (i = 0; i < 600; i++) printf "%s\"R%d\"", i ? "," : "", i
+  print "],"
+}' > listed.json
+tail -c +2 large.json >> listed.json
+"$PROGRAM" listed.json > out
+expect_line '1/2 of 600 = 300'
+expect_line 'It would have carried with 3926 votes changed to yes'
+
 code=0
 head -c 1000 large.json | "$PROGRAM" > out 2> err || code=$?
 test "$code" = 1
