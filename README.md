@@ -36,10 +36,13 @@ Start from [examples/sitting.json](examples/sitting.json).
 | Field | What it holds |
 |-|-|
 | `standing_orders` | The requirements for each kind of motion, under a name of your choice |
+| `regions` (optional) | The name of each of the parliament's regions, in the order that reports show them |
 | `roll` | Each member's `name` and `region` |
 | `present` | The names of those who are there in person |
 | `proxies` (optional) | Each proxy's `member` and `holder` |
 | `motions` | Each motion's `title`, `kind` and `ballots`. It may have its own `present` or `proxies`, which replace the sitting's for that motion |
+
+**List the regions.** Without `regions`, the regions are those that the roll names, so a misspelling such as "Nroth" makes a region of its own and can change a verdict. The list prevents that: the file is refused if a member's region isn't on it. Case, spacing and invisible characters don't matter. A listed region with no members counts among the regions, and gives no support.
 
 A ballot has a `member` and a `vote`, which is `yes`, `no` or `abstain`. A proxy's ballot also names the holder, in `cast_by`.
 
@@ -67,6 +70,8 @@ Add it to a Stet project with `stet add DIR youth/carry`, where DIR is this fold
 
 `rule(roll, requirements, papers)` returns a `Ruling`, with the verdict, the arithmetic, each member's vote and the reversal as plain data. [examples/demo.stet](examples/demo.stet) is a whole program that calls it. `Sitting.from_json` reads the file above, and `report` writes a ruling as text.
 
+Build the roll with `Roll.with_regions(entries, regions)`, which refuses what the file would. It and `Sitting.from_json` fail with a `RegionError` for a blank or a repeat in the list, or a member whose region isn't listed. `Roll.new(entries)` takes no list, so there a misspelling makes a region.
+
 A motion with a million members in 50 regions takes two or three seconds. The search for a failed motion's reversal grows with about the cube of the number of regions, and is slowest when many members abstain. These are the slowest cases that have been tried, and worse ones may exist:
 
 | Regions | Members | Time | Memory |
@@ -81,10 +86,11 @@ With 4,000 regions it has taken about 100 seconds.
 ## How sure it is
 
 **Proved,** for every roll that's built:
-- Each member is in the region that their entry names. No member or region is there twice, and no region is without members.
-- A roll is refused exactly when it has a blank name or region, or a repeated name.
+- Each member is in the region that their entry names. No member or region is there twice.
+- With a list, the regions are exactly those listed, in its order and spelling. Without one, no region is without members.
+- A roll is refused exactly when it has a blank name or region or a repeated name, or its list has a blank or a repeat or lacks a member's region.
 
-**Proved,** for every ruling that `rule` returns:
+**Proved,** for every ruling that `rule` returns, even if some regions have no members:
 - Each member is counted exactly once, and so has one vote at most.
 - A member's vote is the one on their ballots, if those agree. Only ballots from the member, when present, or from the holder of their valid proxy are looked at.
 - A proxy stands only if the member named that holder and isn't present, the holder is present in person, and the limits on number and region are kept. A proxy like that leaves its member unrepresented only if the holder is at the limit. Of two that clash, the first usable one stands.
@@ -93,6 +99,7 @@ With 4,000 regions it has taken about 100 seconds.
 - Otherwise the motion carries exactly when it has its majority and enough regions. Each is compared as an exact fraction of the base that the standing orders name.
 - Nothing carries without a yes. If a tie wouldn't reach the share, nothing carries unless yes outnumbers no.
 - The arithmetic is right. For the quorum, the majority, each region and the number of regions, the count and the base are the true ones, and the number needed is the least that would do. The verdict follows from those figures.
+- A region with no members has a count of zeros and needs 1, however anybody votes.
 - A reversal names each member once, and only members who were present or represented and didn't already vote that way. Its recount is the count of the votes with just those changes.
 - No fewer changes would reverse the verdict, with any number of regions. That covers every change by those present or represented: to yes, to no, to abstaining or to not voting.
 - A ruling has no reversal only if the motion wouldn't carry however those present or represented voted.
@@ -100,8 +107,8 @@ With 4,000 regions it has taken about 100 seconds.
 **Checked on every call:** that the search found a reversal where one is possible, and that its recount gives the opposite verdict. If not, the call panics and gives no ruling.
 
 **Only tested:**
-- That a ruling is always returned, and so that those checks never fail. Reversals are tried on some 70,000 generated parliaments, of up to 60 regions. Those of up to eight are also compared with an exhaustive search.
+- That a ruling is always returned, and so that those checks never fail. Reversals are tried on some 80,000 generated parliaments, with members in up to 60 regions, and some with empty regions too. Those with members in up to eight are also compared with an exhaustive search.
 - Which of several equally small reversals is shown.
 - Which spellings count as one name, or as blank. The proofs take that from `names.name_key`, so two spellings that it tells apart are two members or two regions to them.
-- Reading the file, including its shares and which lists apply to each motion, and the wording of its errors.
-- The report and the command. The proofs stop at the `Ruling`, so printing each figure in its place is only tested.
+- Reading the file, including its shares, its list of regions and which lists apply to each motion. Which mistake a refusal names, and its wording.
+- The report and the command. The proofs stop at the `Ruling`, so printing each figure in its place is only tested. So is the rule that no title, kind or name can forge a line, which is tried with every Unicode character.
