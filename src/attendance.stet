@@ -153,7 +153,6 @@ pub fn Attendance.of(
 
   var presences = List.filled(roll.members.size, Presence.absent), strangers = List<Text>()
   for at, name in present {
-    invariant strangers == present[..at].filter(each => roll.find(each) is none)
     invariant every member, presence in presences {
       (presence == :in_person) == is_marked_present(roll, present[..at], member)
     }

@@ -64,6 +64,8 @@ pub proof fn full_support_does_best(majority: Majority, seats: [Seat], full: [Se
   claim if has_majority(majority, seats) { has_majority(majority, full) }
 
   prove yes_votes(full) >= yes_votes(seats)
+
+  // The base may grow, but only by members who vote yes.
   prove opposition(majority.base, full) <= opposition(majority.base, seats)
 }
 
@@ -87,6 +89,7 @@ pub proof fn full_support_carries(
       full_support_does_best(support.majority, in_region(seats, region), in_region(full, region))
     }
 
+    // No region is lost, so at least as many are won.
     prove regions_won(support.majority, seats, region_count)
       <= regions_won(support.majority, full, region_count)
   }
