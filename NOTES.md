@@ -14,7 +14,9 @@ None.
 8. Each member counts in the region that the roll gives them, and each region counts once. When the regions are listed, a ruling counts exactly those, and a member of any other region gets the file refused.
 9. Nothing is dropped unseen: every ballot is counted or set aside, and every proxy stands or is listed as void.
 10. All of these hold just as well when a region has no members.
-11. No title or kind can forge a line of a report.
+11. No title or kind can forge a line of a report, and no cell of a sheet can forge a line of a report or a message.
+12. A sheet's motion that has been put gets exactly the report that the same roll, attendance, proxies and ballots get as JSON.
+13. Every mark in a sheet is read for its own row's member and its own column's motion, or the sheet is refused. None is guessed at, or dropped unseen.
 
 ## Other rules
 - A member who abstains counts toward the quorum, which is about who is there and not how they vote. So no change of votes reverses "without quorum", and that ruling says how many more members were needed.
@@ -38,3 +40,11 @@ None.
 - Where several reversals are equally small, one is shown. To defeat a motion it names those who voted yes. To carry one it names, within a region, those who voted no, then those who abstained, then those who didn't vote, even where the base makes them equally useful. Among a region's members who voted alike, it names those who come first on the roll.
 - A report never shortens a name. A row with a cell of over 120 characters isn't lined up with the rest of its table.
 - A report leaves the direction marks U+200E, U+200F and U+061C out of titles, kinds and names. Line breaks, other control characters, and direction overrides, embeddings and isolates become U+FFFD.
+- In a sheet, a cell with nothing to see is empty. Empty rows above the headings, and empty columns before `Name`, are skipped like any others. A skipped row may have any number of cells.
+- Spaces outside a cell's quotes are ignored too. A quote in a cell that isn't quoted is broken quoting, and so is a CR inside such a cell.
+- A motion's heading needs a title. Its title and its kind may have parentheses of their own, but a heading that could be read as either of two kinds is refused. So is an unknown kind on a motion that's not yet put.
+- A heading is the clerk's own only if it's all in one pair of square brackets. So `[Draft] Buses (ordinary) [2]` is refused, and not ignored.
+- A holder in a sheet's `Proxy` column who isn't on the roll is no mistake. The proxy and its ballot are set aside, as they are in JSON.
+- `by proxy` with no holder counts as a mistake in the mark, and the message names the mark's cell. Of any other mistakes, only the first is named, looking at the JSON's fields, the encoding, the quoting, the headings, the rows' cells, and then the regions and the roll.
+- With a sheet, JSON that has `roll`, `present`, `proxies` or `motions` is refused even if the field is empty or `null`.
+- A message about a cell shows line breaks, other control characters and direction marks as U+FFFD.
