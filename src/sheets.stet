@@ -1,0 +1,136 @@
+// Reads a sitting from the clerk's spreadsheet, and rules on each motion that has been put.
+// README.md describes the sheet.
+import json { Json }
+import ./counts { Requirements }
+import ./grids { is_blank_cell, read_grid }
+import ./headings { Layout, MotionColumn }
+import ./marks { Mark, rule_on_marks }
+import ./mistakes { Mistake, SheetError, cell_name }
+import ./rolls { Entry, RegionError, Roll, RollError }
+import ./sittings { RuledMotion }
+
+data OrdersFile is Json { standing_orders: Map<Text, Requirements>, regions: List<Text>? }
+
+pub type SheetMotion = ruled(RuledMotion) | not_yet_put(title: Text, kind: Text)
+pub data SheetSitting { roll: Roll, motions: List<SheetMotion> }
+
+// `row` is the member's position in the sheet, where skipped rows count too.
+data MemberRow { row: Size, cells: List<Text> }
+
+// `orders` is JSON with the standing orders and any list of regions.
+pub fn SheetSitting.from_csv(orders: [u8], sheet: [u8]) -> SheetSitting
+    fails json.Error | SheetError | RollError | RegionError {
+  file = json.decode_strict<OrdersFile>(orders)
+  grid = read_grid(sheet)
+  layout = Layout.read(grid, file.standing_orders.keys())
+  members = member_rows(grid, layout)
+  roll = read_roll(members, layout, file.regions)
+  motions = rule_on_columns(roll, file.standing_orders, members, layout)
+  SheetSitting { roll, motions }
+}
+
+fn member_rows(take grid: List<List<Text>>, layout: Layout) -> List<MemberRow> {
+  var members = List<MemberRow>()
+  for row, cells in take grid {
+    if row <= layout.row or is_skipped(cells, layout) { continue }
+    check_cells(row, cells, layout)
+    members.push(MemberRow { row, cells })
+  }
+
+  members
+}
+
+fn is_skipped(cells: [Text], layout: Layout) -> Bool {
+  for column, cell in cells {
+    if layout.headings.get(column) != :clerks_own and not is_blank_cell(cell) { return false }
+  }
+
+  true
+}
+
+// Refuses a member's row unless all that's in it is under a heading, and no cell is missing.
+fn check_cells(row: Size, cells: [Text], layout: Layout) fails SheetError {
+  if cells.size != layout.headings.size {
+    fail SheetError.at(
+      row,
+      none,
+      "it has {cells.size.with_noun("cell", "cells")}, but the row of headings has {layout.headings.size}",
+    )
+  }
+
+  for column, heading in layout.headings {
+    if heading == :blank and not is_blank_cell(cells[column]) {
+      problem = "the column has no heading, but {cell_name(row, column)} isn't empty"
+      fail SheetError.at(layout.row, column, problem)
+    }
+  }
+}
+
+fn read_roll(members: [MemberRow], layout: Layout, regions: List<Text>?) -> Roll {
+  entries = members.map(member => Entry {
+    name: member.cells[layout.name],
+    region: member.cells[layout.region],
+  })
+
+  if regions is some(listed) { Roll.with_regions(entries, listed) } else { Roll.new(entries) }
+}
+
+fn rule_on_columns(
+  roll: Roll,
+  standing_orders: Map<Text, Requirements>,
+  members: [MemberRow],
+  layout: Layout,
+) -> List<SheetMotion> fails SheetError {
+  holders: List<Text> =
+    members.map(member => if layout.proxy is some(column) { member.cells[column] } else { "" })
+  var mistakes = List<Mistake>()
+  columns = layout.motions.map(motion => read_marks(members, holders, motion.column, edit mistakes))
+  if not mistakes.is_empty() {
+    fail SheetError { mistakes: mistakes.sorted_by(mistake => mistake.row) }
+  }
+
+  List.filled_by(
+    columns.size,
+    at => rule_on_column(roll, standing_orders, layout.motions[at], columns[at], holders),
+  )
+}
+
+// Returns a mark for each member, unless it adds to `mistakes`.
+fn read_marks(
+  members: [MemberRow],
+  holders: [Text],
+  column: Size,
+  edit mistakes: List<Mistake>,
+) -> List<Mark> {
+  var marks = List<Mark>()
+  for at, member in members {
+    cell = member.cells[column]
+    mark = Mark.read(cell) else {
+      problem = "\"{cell}\" isn't a mark. Write yes, no, abstain or present, with or without \"by proxy\", or absent"
+      mistakes.push(Mistake { row: member.row, column, problem })
+      continue
+    }
+
+    if mark is :by_proxy(_) and is_blank_cell(holders[at]) {
+      problem = "\"{cell}\" needs a holder, but the member has none under Proxy"
+      mistakes.push(Mistake { row: member.row, column, problem })
+    }
+
+    marks.push(mark)
+  }
+
+  marks
+}
+
+fn rule_on_column(
+  roll: Roll,
+  standing_orders: Map<Text, Requirements>,
+  motion: MotionColumn,
+  marks: [Mark],
+  holders: [Text],
+) -> SheetMotion {
+  if marks.all(mark => mark == :blank) { return :not_yet_put(motion.title, motion.kind) }
+  requirements = standing_orders.get(motion.kind) else panic("a heading has a known kind")
+  ruling = rule_on_marks(roll, requirements, marks, holders)
+  :ruled(RuledMotion { title: motion.title, kind: motion.kind, requirements, ruling })
+}

@@ -1,0 +1,78 @@
+const orders = [
+  `{"standing_orders": {"ordinary": {`,
+  `   "quorum": {"minimum": "more than 1/2", "counts_proxies": true},`,
+  `   "majority": {"share": "more than 1/2", "base": "yes_and_no"},`,
+  `   "proxies": {"max_held": 1}}}}`,
+].join("\n")
+
+// Returns each motion's title, and then each member's stance on it.
+fn stances(lines: [Str]) -> List<Text> {
+  SheetSitting.from_csv(orders, lines.join("\n")).motions.map(motion => match motion {
+    :ruled(ruled) => "{ruled.title}: {ruled.ruling.seats.map(seat => seat.stance().name).join(" ")}"
+    :not_yet_put(title, _) => "{title} isn't put"
+  })
+}
+
+fn refusal(lines: [Str], source: Str = orders) -> Text {
+  _ = SheetSitting.from_csv(source, lines.join("\n")) catch e { return "{e}" }
+  "accepted"
+}
+
+test "each mark goes to its row's member and its column's motion" {
+  expect stances([
+    "Name,A (ordinary),[Notes],Region,,B (ordinary),Proxy",
+    "Ann,yes,no,North,,present,",
+    "",
+    ",,Bo is late",
+    ",\u{200b},yes,,,,,,,",
+    "Bo,no by proxy,,North,,abstain,Ann",
+  ]) == ["A: yes no", "B: silent abstain"]
+}
+
+test "a motion is put once there's anything under its heading" {
+  expect stances([
+    "Name,Region,A (ordinary),B (ordinary),C (ordinary)",
+    "Ann,North,\u{200b},,",
+    "Bo,North, ,absent,yes",
+  ]) == ["A isn't put", "B: absent absent", "C: absent yes"]
+  expect stances(["Name,Region,A (ordinary)"]) == ["A isn't put"]
+  expect stances(["Name,Region", "Ann,North"]) == []
+}
+
+test "a member's row has a cell for each heading" {
+  (line, size) = each(
+    ("Ann", "1 cell"),
+    ("Ann,North,yes", "3 cells"),
+    ("Ann,North,yes,,", "5 cells"),
+    (",,,,yes", "5 cells"),
+  )
+  expect refusal(["Name,Region,A (ordinary),[Notes]", "", line])
+    == "row 3: it has {size}, but the row of headings has 4"
+}
+
+test "a column with no heading has to be empty" {
+  expect refusal(["Name,Region,,A (ordinary)", "Ann,North,,yes", each("Bo,North,no,", ",,no,")])
+    == "C1: the column has no heading, but C3 isn't empty"
+}
+
+test "every mistake in the marks is listed, row by row" {
+  advice =
+    "isn't a mark. Write yes, no, abstain or present, with or without \"by proxy\", or absent"
+  expect refusal([
+    "Name,Region,Proxy,A (ordinary),B (ordinary)",
+    "Ann,North,,yes,\"y\nE9: x\"",
+    "",
+    "Bo,North,\u{200b},present by proxy,nay",
+    "Cy,North,Ann,absent by proxy,no by proxy",
+  ]) == """
+    E2: "y\u{fffd}E9: x" {advice}
+    D4: "present by proxy" needs a holder, but the member has none under Proxy
+    E4: "nay" {advice}
+    D5: "absent by proxy" {advice}
+    """
+}
+
+test "with no Proxy column, nobody has a holder" {
+  expect refusal(["Name,Region,A (ordinary)", "Ann,North,yes", "Bo,North,yes by proxy"])
+    == "C3: \"yes by proxy\" needs a holder, but the member has none under Proxy"
+}
