@@ -6,6 +6,7 @@ import ./grids { is_blank_cell, read_grid }
 import ./headings { Layout, MotionColumn }
 import ./marks { Mark, rule_on_marks }
 import ./mistakes { Mistake, SheetError, cell_name }
+import ./names { name_key }
 import ./rolls { Entry, RegionError, Roll, RollError }
 import ./sittings { RuledMotion }
 
@@ -19,7 +20,7 @@ data MemberRow { row: Size, cells: List<Text> }
 
 // `orders` is JSON with the standing orders and any list of regions.
 pub fn SheetSitting.from_csv(orders: [u8], sheet: [u8]) -> SheetSitting
-    fails json.Error | SheetError | RollError | RegionError {
+    fails json.Error | RegionError | SheetError {
   file = json.decode_strict<OrdersFile>(orders)
   grid = read_grid(sheet)
   layout = Layout.read(grid, file.standing_orders.keys())
@@ -66,13 +67,50 @@ fn check_cells(row: Size, cells: [Text], layout: Layout) fails SheetError {
   }
 }
 
-fn read_roll(members: [MemberRow], layout: Layout, regions: List<Text>?) -> Roll {
+// A mistake in the list of regions is the JSON's, so only that is still a RegionError.
+fn read_roll(members: [MemberRow], layout: Layout, regions: List<Text>?) -> Roll
+    fails SheetError | RegionError {
   entries = members.map(member => Entry {
     name: member.cells[layout.name],
     region: member.cells[layout.region],
   })
 
-  if regions is some(listed) { Roll.with_regions(entries, listed) } else { Roll.new(entries) }
+  (if regions is some(listed) {
+    Roll.with_regions(entries, listed)
+  } else {
+    Roll.new(entries)
+  }) catch e {
+    match e {
+      RollError(error) => fail locate(error, members, layout)
+      RegionError(error) => {
+        :not_listed(_, region) = error else fail error
+        row = first_row(members, layout.region, cell => cell == region)
+        fail SheetError.at(row, layout.region, "{error}")
+      }
+    }
+  }
+}
+
+// A roll is refused for its first mistake, so the first cell that fits the error is at fault.
+fn locate(error: RollError, members: [MemberRow], layout: Layout) -> SheetError {
+  match error {
+    :blank_name(at) => SheetError.at(members[at].row, layout.name, "the member has no name")
+    :blank_region(_) => {
+      row = first_row(members, layout.region, is_blank_cell)
+      SheetError.at(row, layout.region, "{error}")
+    }
+    :listed_twice(name) => {
+      key = name_key(name)
+      rows = members
+        .filter(member => name_key(member.cells[layout.name]) == key)
+        .map(member => member.row)
+      SheetError.at(rows[1], layout.name, "{error}, here and in {cell_name(rows[0], layout.name)}")
+    }
+  }
+}
+
+fn first_row(members: [MemberRow], column: Size, fits: fn(Str) -> Bool) -> Size {
+  members.first_where(member => fits(member.cells[column]))?.row else panic("a cell is at fault")
 }
 
 fn rule_on_columns(

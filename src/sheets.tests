@@ -76,3 +76,30 @@ test "with no Proxy column, nobody has a holder" {
   expect refusal(["Name,Region,A (ordinary)", "Ann,North,yes", "Bo,North,yes by proxy"])
     == "C3: \"yes by proxy\" needs a holder, but the member has none under Proxy"
 }
+
+fn with_field(field: Str) -> Text { "\{{field}, {orders[1..]}" }
+
+test "a mistake in the roll is named by its cell" {
+  (line, message) = each(
+    ("\u{200b},yes,North", "A5: the member has no name"),
+    (",yes,", "A5: the member has no name"),
+    ("Cy,yes,", "C5: Cy has no region"),
+    ("Ann,,", "C5: Ann has no region"),
+    ("BO,yes,North", "A5: BO is on the roll twice, here and in A4"),
+    ("Cy,yes,Nroth", "C5: Cy's region, \"Nroth\", isn't on the list of regions"),
+  )
+  lines = ["Name,A (ordinary),Region", "Ann,yse,north", ",,", "Bo,no,North", line, line]
+  expect refusal(lines, with_field(`"regions": ["North"]`)) == message
+  if not message.contains("Nroth") { expect refusal(lines) == message }
+}
+
+test "the regions are those that the JSON lists, or else those that the sheet names" {
+  sheet = "Name,Region\nAnn,north\nBo,Coast"
+  listed = with_field(`"regions": ["Coast", "Islands", "North"]`)
+  expect SheetSitting.from_csv(listed, sheet).roll.regions == ["Coast", "Islands", "North"]
+  expect SheetSitting.from_csv(orders, sheet).roll.regions == ["north", "Coast"]
+  expect SheetSitting.from_csv(
+    with_field(`"regions": ["North", "north"]`),
+    sheet,
+  ) fails RegionError.listed_twice("north")
+}
