@@ -15,19 +15,39 @@ data OrdersFile is Json { standing_orders: Map<Text, Requirements>, regions: Lis
 pub type SheetMotion = ruled(RuledMotion) | not_yet_put(title: Text, kind: Text)
 pub data SheetSitting { roll: Roll, motions: List<SheetMotion> }
 
+// The JSON has fields that the sheet takes the place of.
+pub data ExtraFields { names: List<Text> }
+
+pub ExtraFields is Shown {
+  fn text(self) -> Text {
+    "with a sheet, the JSON can't have {@names.map(name => "\"{name}\"").join(" or ")}"
+  }
+}
+
 // `row` is the member's position in the sheet, where skipped rows count too.
 data MemberRow { row: Size, cells: List<Text> }
 
 // `orders` is JSON with the standing orders and any list of regions.
 pub fn SheetSitting.from_csv(orders: [u8], sheet: [u8]) -> SheetSitting
-    fails json.Error | RegionError | SheetError {
-  file = json.decode_strict<OrdersFile>(orders)
+    fails json.Error | ExtraFields | RegionError | SheetError {
+  file = read_orders(orders)
   grid = read_grid(sheet)
   layout = Layout.read(grid, file.standing_orders.keys())
   members = member_rows(grid, layout)
   roll = read_roll(members, layout, file.regions)
   motions = rule_on_columns(roll, file.standing_orders, members, layout)
   SheetSitting { roll, motions }
+}
+
+fn read_orders(source: [u8]) -> OrdersFile fails json.Error | ExtraFields {
+  json.decode_strict<OrdersFile>(source) catch e {
+    // The decoder refuses these fields, but doesn't name them.
+    document = json.parse(source) catch _ { fail e }
+    replaced: List<Text> = ["roll", "present", "proxies", "motions"]
+    names = replaced.filter(name => document.root().get(name) is not none)
+    if names.is_empty() { fail e }
+    fail ExtraFields { names }
+  }
 }
 
 fn member_rows(take grid: List<List<Text>>, layout: Layout) -> List<MemberRow> {

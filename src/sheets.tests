@@ -103,3 +103,16 @@ test "the regions are those that the JSON lists, or else those that the sheet na
     sheet,
   ) fails RegionError.listed_twice("north")
 }
+
+test "JSON that has what the sheet gives is refused, and the field is named" {
+  name = each("roll", "present", "proxies", "motions")
+  expect refusal(["Name,Region"], with_field("\"{name}\": {each("[]", "null")}"))
+    == "with a sheet, the JSON can't have \"{name}\""
+  expect refusal(["Name,Region"], with_field(`"motions": [], "roll": []`))
+    == "with a sheet, the JSON can't have \"roll\" or \"motions\""
+}
+
+test "any other mistake in the JSON is refused as it is without a sheet" {
+  source = each(with_field(`"regoins": []`), orders.replace("max_held", "max"), orders[..20], "[]")
+  expect SheetSitting.from_csv(source, "Name,Region") fails json.Error { .. }
+}
