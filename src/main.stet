@@ -1,17 +1,20 @@
-// carry [FILE] [--brief]
+// carry [FILE] [--sheet SHEET] [--brief]
 import cli
 import io
 import system
-import ./reports { report }
+import ./mistakes { SheetError }
+import ./reports { report, report_sheet_motion }
+import ./sheets { SheetSitting }
 import ./sittings { Sitting }
 
 // Rules on each motion of a sitting, which it reads as JSON from FILE or standard input.
 data Options {
   file: cli.File?,
-  brief: Bool,  // leave out the roll calls
+  sheet: cli.File?,  // read the members and their votes from this CSV file, and not from the JSON
+  brief: Bool,       // leave out the roll calls
 }
 
-Options is cli.Cli { file as "FILE" }
+Options is cli.Cli { file as "FILE", sheet as "--sheet SHEET" }
 
 fn complain(exit_code: u8, message: Str) -> u8 {
   io.report(exit_code, "carry: {system.unquoted_line(message)}")
@@ -20,10 +23,27 @@ fn complain(exit_code: u8, message: Str) -> u8 {
 fn main() -> u8 {
   options = cli.read<Options>("carry") catch e { return cli.report(e) }
   source = io.reader_or_stdin(options.file?.path()).read_all() catch e { return complain(2, "{e}") }
-  sitting = Sitting.from_json(source) catch e { return complain(1, "{e}") }
+  has_roll_call = not options.brief
+  if options.sheet is some(sheet) { return rule_on_sheet(source, sheet.path(), has_roll_call) }
 
-  reports =
-    sitting.motions.map(motion => report(sitting.roll, motion, has_roll_call: not options.brief))
+  sitting = Sitting.from_json(source) catch e { return complain(1, "{e}") }
+  print_reports(sitting.motions.map(motion => report(sitting.roll, motion, has_roll_call)))
+}
+
+fn rule_on_sheet(orders: [u8], path: Path, has_roll_call: Bool) -> u8 {
+  sheet = io.reader(path).read_all() catch e { return complain(2, "{e}") }
+  sitting = SheetSitting.from_csv(orders, sheet) catch e {
+    SheetError(error) = e else return complain(1, "{e}")
+    for mistake in error.mistakes { _ = complain(1, "{mistake}") }
+    return 1
+  }
+
+  print_reports(
+    sitting.motions.map(motion => report_sheet_motion(sitting.roll, motion, has_roll_call))
+  )
+}
+
+fn print_reports(reports: [Text]) -> u8 {
   io.with_stdout(add => add(reports.join("\n{"=".repeat(80)}\n"))) catch e {
     return complain(3, "the output is incomplete: {e}")
   }

@@ -1,6 +1,6 @@
 // These tests run the real main on a simulated machine.
 import json
-import server/scenarios { CommandResult, run_command }
+import server/scenarios { CommandResult, run_command, write_file }
 
 const example: [u8] = embed "../examples/sitting.json"
 
@@ -157,4 +157,75 @@ test "no typo in one of the example's regions changes a ruling" (
 
   sitting = Sitting.from_json(input) catch _ { return }
   expect sitting.motions == Sitting.from_json(example).motions
+}
+
+const example_orders: [u8] = embed "../examples/orders.json"
+const example_sheet: [u8] = embed "../examples/sheet.csv"
+
+fn with_sheet(sheet: [u8], orders: [u8], scene: fn()) {
+  with_tool(() => {
+    write_file("orders.json", orders)
+    write_file("sheet.csv", sheet)
+    scene()
+  })
+}
+
+fn reports_in(output: Str) -> List<Text> {
+  output.split_text("\n{"=".repeat(80)}\n").map(part => "{part}")
+}
+
+test "the example sheet is reported as the example sitting is" with scenarios {
+  option = each("", "--brief")
+  with_sheet(example_sheet, example_orders, () => {
+    result = run_command("orders.json --sheet sheet.csv {option}")
+    expect result.exit_code == 0 and result.stderr == ""
+    expect run_command("--sheet sheet.csv {option}", input: example_orders) == result
+
+    reports = reports_in(result.stdout)
+    expect reports.size == 3
+    expect reports[1] == reports_in(run_command("sitting.json {option}").stdout)[1]
+    expect reports[2] == "NOT YET PUT: Pizza at every sitting (ordinary)\n"
+  })
+}
+
+test "a sheet that can't be opened is reported" with scenarios {
+  with_tool(() => {
+    expect run_command("--sheet x", input: example_orders)
+      == CommandResult { exit_code: 2, stderr: "carry: \"x\": no such file or folder\n" }
+  })
+}
+
+test "a sheet that isn't UTF-8 is refused, with advice" with scenarios {
+  with_sheet(concat(["Name,Region\nChlo", [0xe9], ",North\n"]), example_orders, () => {
+    expect run_command("orders.json --sheet sheet.csv") == CommandResult {
+      exit_code: 1,
+      stderr: "carry: A2: the text isn't UTF-8. Save the sheet as \"CSV UTF-8\"\n",
+    }
+  })
+}
+
+// Each # is where the forgery goes.
+test "no cell can forge a line of a report or a message" with scenarios {
+  (sheet, exit_code) = each(
+    ("Name,Region,Proxy,# (ordinary),# (ordinary)\n#,#,,yes,\nBo,#,#x,no by proxy,", 0),
+    ("#,Region", 1),
+    ("Name,Region,#", 1),
+    ("Name,Region,A (#)", 1),
+    ("Name,Region\n#,", 1),
+    ("Name,Region\n#,North\n#,North", 1),
+    ("Name,Region\nAnn,#", 1),
+    ("Name,Region,A (ordinary)\nAnn,North,#\nBo,North,#", 1),
+  )
+  forged = "a{each("\n", "\r", "\r\n", "\u{85}", "\u{2028}", "\u{1b}[1E", "\u{202e}")}FORGED"
+  filled = sheet.lines()
+    .map(line => line.split(',').map(cell => "\"{cell.replace("#", forged)}\"").join(","))
+    .join("\n")
+  orders = example_orders.utf8_lossy().replace(`"Coast"`, json.quote(forged))
+  with_sheet(filled, if exit_code == 0 { orders } else { example_orders.utf8_lossy() }, () => {
+    result = run_command("orders.json --sheet sheet.csv")
+    printed = result.stdout + result.stderr
+    expect result.exit_code == u8(exit_code) and printed.contains("FORGED")
+    expect not printed.lines().any(line => line.trim().starts_with("FORGED"))
+    expect not printed.chars.any(char => char != '\n' and char.is_unsafe_to_print())
+  })
 }

@@ -9,6 +9,7 @@ import ./rolls { Roll }
 import ./rulings { Ruling }
 import ./seats { Base, Seat, Stance, Tally }
 import ./shares { Minimum, Share }
+import ./sheets { SheetMotion }
 import ./sittings { RuledMotion }
 
 // In characters. A column that's any wider wouldn't fit across a screen.
@@ -56,6 +57,13 @@ pub fn report(roll: Roll, motion: RuledMotion, has_roll_call: Bool) -> Text {
   }
 
   sections.join("\n")
+}
+
+pub fn report_sheet_motion(roll: Roll, motion: SheetMotion, has_roll_call: Bool) -> Text {
+  match motion {
+    :ruled(ruled) => report(roll, ruled, has_roll_call)
+    :not_yet_put(title, kind) => format_table([["NOT YET PUT: {title} ({kind})"]], [])
+  }
 }
 
 fn tally_words(tally: Tally) -> Text {
