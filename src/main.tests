@@ -513,3 +513,13 @@ test "a mistake in a sheet or its JSON is named, and nothing is ruled on" with s
       == CommandResult { exit_code: 1, stderr: messages }
   })
 }
+
+test "a damaged sheet is refused or ruled on, and never crashes" (position: u16, new_byte: u8?) {
+  var input = copy example_sheet
+  index = Int(position) % input.size
+  if new_byte is some(byte) { input[index] = byte } else { input.truncate(index) }
+  sitting = SheetSitting.from_csv(example_orders, input) catch _ { return }
+  for motion in sitting.motions {
+    expect report_sheet_motion(sitting.roll, motion, has_roll_call: true).ends_with("\n")
+  }
+}
