@@ -4,12 +4,14 @@ pub module
 import ./src/attendance
 import ./src/ballots
 import ./src/counts
+import ./src/mistakes
 import ./src/reports
 import ./src/reversals
 import ./src/rolls
 import ./src/rulings
 import ./src/seats
 import ./src/shares
+import ./src/sheets
 import ./src/sittings
 
 // The roll.
@@ -60,6 +62,13 @@ pub type Sitting = sittings.Sitting
 pub type RuledMotion = sittings.RuledMotion
 pub type UnknownKind = sittings.UnknownKind
 
+// A whole sitting, read from the clerk's spreadsheet.
+pub type SheetSitting = sheets.SheetSitting
+pub type SheetMotion = sheets.SheetMotion
+pub type SheetError = mistakes.SheetError
+pub type Mistake = mistakes.Mistake
+pub type ExtraFields = sheets.ExtraFields
+
 // Whatever is invalid in the papers is set aside and listed, so this always gives a ruling.
 pub fn rule(roll: Roll, requirements: Requirements, papers: Papers) -> Ruling {
   // So all that's proved of that function holds for callers of this one.
@@ -71,4 +80,9 @@ pub fn rule(roll: Roll, requirements: Requirements, papers: Papers) -> Ruling {
 // Writes a ruling out with its arithmetic. `roll` has to be the one that it was ruled on with.
 pub fn report(roll: Roll, motion: RuledMotion, has_roll_call: Bool) -> Text {
   reports.report(roll, motion, has_roll_call)
+}
+
+// Like `report`, but a motion that's not yet put gets one line that says so.
+pub fn report_sheet_motion(roll: Roll, motion: SheetMotion, has_roll_call: Bool) -> Text {
+  reports.report_sheet_motion(roll, motion, has_roll_call)
 }

@@ -29,6 +29,24 @@ expect_line '7500 yes, 12500 no'
 expect_line 'It would have carried with 2501 votes changed to yes'
 expect_line 'That would make it 10001 yes to 9999 no'
 
+# The same sitting as a sheet gets the same report.
+head -n 1 large.json | sed 's/,$/}/' > orders.json
+awk 'BEGIN {
+  print "Name,Region,Large (federal)"
+  for (i = 0; i < 20000; i++) printf "m%d,r%d,%s\n", i, i % 400, i % 400 < 150 ? "yes" : "no"
+}' > large.csv
+"$PROGRAM" orders.json --sheet large.csv > from_sheet
+cmp out from_sheet
+
+# However many of its marks are wrong, each gets a line.
+sed 's/,no$/,nay/' large.csv > wrong.csv
+code=0
+"$PROGRAM" orders.json --sheet wrong.csv > out 2> err || code=$?
+test "$code" = 1
+test ! -s out
+test "$(wc -l < err)" -eq 12500
+tail -n 1 err | grep -q '^carry: C20001: "nay"'
+
 # With those regions listed, and 200 more that have no members, 151 more have to be won.
 awk 'BEGIN {
   printf "{\"regions\": ["
