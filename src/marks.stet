@@ -4,8 +4,8 @@ import ./ballots { Ballot }
 import ./counts { Requirements }
 import ./names { name_key }
 import ./rolls { Roll }
-import ./rulings { Papers, Ruling, rule }
-import ./seats { Vote }
+import ./rulings { Papers, Ruling, proxies_held, rule }
+import ./seats { Seat, Vote }
 
 // A blank means absent too, but a motion whose marks are all blank hasn't been put.
 pub type Mark = blank | absent | in_person(vote: Vote?) | by_proxy(vote: Vote?)
@@ -26,6 +26,16 @@ pub fn Mark.read(cell: Str) -> Mark? {
   }
 }
 
+// Whether a member's seat is what their mark says, unless their proxy was set aside.
+spec fn follows(seat: Seat, mark: Mark, holder: Str, roll: Roll) -> Bool {
+  match mark {
+    :blank | :absent => seat.presence == :absent
+    :in_person(vote) => seat.presence == :in_person and seat.vote == vote
+    :by_proxy(vote) => seat.presence == :absent
+      or (seat.presence is :by_proxy(at) and roll.find(holder) == at and seat.vote == vote)
+  }
+}
+
 // `marks` and `holders` have an item for each member, in the roll's order.
 pub fn rule_on_marks(
   roll: Roll,
@@ -34,16 +44,93 @@ pub fn rule_on_marks(
   holders: [Text],
 ) -> Ruling {
   require marks.size == roll.members.size and holders.size == marks.size
+  claim result.seats.size == marks.size
+
+  // `find` returns unless a name is too long to fit in memory.
+  claim every at, seat in result.seats {
+    if roll.find(roll.members[at].name) returns _ { follows(seat, marks[at], holders[at], roll) }
+  }
+
+  // A proper proxy is set aside only if its holder is at the limit.
+  claim every at, mark in marks {
+    if roll.find(roll.members[at].name) returns _
+        and mark is :by_proxy(_)
+        and result.seats[at].presence == :absent
+        and roll.find(holders[at]) is some(holder)
+        and result.seats[holder].presence == :in_person
+        and (not requirements.proxies.same_region_only
+          or roll.members[at].region == roll.members[holder].region) {
+      proxies_held(result.seats, holder) >= requirements.proxies.max_held
+    }
+  }
+
+  // Each proxy either stands or is listed as void, and so with each vote.
+  claim result.seats.count(seat => seat.presence is :by_proxy(_)) + result.void_proxies.size
+    == marks.count(mark => mark is :by_proxy(_))
+  claim result.seats.count(seat => seat.vote is not none) + result.rejected_ballots.size
+    == marks.count(mark => vote_in(mark) is not none)
 
   rule(roll, requirements, papers_of(roll, marks, holders))
+}
+
+spec fn vote_in(mark: Mark) -> Vote? {
+  match mark {
+    :blank | :absent => none
+    :in_person(vote) | :by_proxy(vote) => vote
+  }
+}
+
+// Whether the proxy is from a member whose mark says "by proxy", to the holder in their row.
+spec fn is_proxy_of(proxy: Proxy, roll: Roll, marks: [Mark], holders: [Text]) -> Bool {
+  at = roll.find(proxy.member) else return false
+  marks.get(at) is some(:by_proxy(_)) and holders.get(at) == proxy.holder
+}
+
+// Whether the ballot has the vote in its member's mark, and is cast by whoever that mark says.
+spec fn is_ballot_of(ballot: Ballot, roll: Roll, marks: [Mark], holders: [Text]) -> Bool {
+  at = roll.find(ballot.member) else return false
+  match marks.get(at) {
+    some(:in_person(vote)) => vote == ballot.vote and ballot.cast_by is none
+    some(:by_proxy(vote)) => vote == ballot.vote and ballot.cast_by == holders.get(at)
+    else => false
+  }
 }
 
 fn papers_of(roll: Roll, marks: [Mark], holders: [Text]) -> Papers {
   require marks.size == roll.members.size and holders.size == marks.size
 
+  // Each paper comes from its own member's mark.
+  claim every name in result.present { roll.find(name) is some(at) and marks[at] is :in_person(_) }
+  claim every proxy in result.proxies { is_proxy_of(proxy, roll, marks, holders) }
+  claim every ballot in result.ballots { is_ballot_of(ballot, roll, marks, holders) }
+
+  // Each mark has its papers.
+  claim every at, mark in marks {
+    if mark is :in_person(_) { result.present.has(roll.members[at].name) }
+  }
+
+  claim every at, mark in marks {
+    if mark is :by_proxy(_) {
+      any proxy in result.proxies { proxy.member == roll.members[at].name }
+    }
+  }
+
+  claim every at, mark in marks {
+    if vote_in(mark) is not none {
+      any ballot in result.ballots { ballot.member == roll.members[at].name }
+    }
+  }
+
+  claim result.proxies.size == marks.count(mark => mark is :by_proxy(_))
+  claim result.ballots.size == marks.count(mark => vote_in(mark) is not none)
+
   var papers = Papers { present: [], ballots: [] }
   for at, mark in marks {
+    invariant every proxy in papers.proxies { is_proxy_of(proxy, roll, marks, holders) }
+    invariant every ballot in papers.ballots { is_ballot_of(ballot, roll, marks, holders) }
+
     member = roll.members[at].name
+    prove roll.find(member) == at  // So each paper is taken for this row's member.
     match mark {
       :blank | :absent => {}
       :in_person(cast) => {

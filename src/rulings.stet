@@ -22,7 +22,7 @@ pub data Ruling {
   rejected_ballots: List<RejectedBallot>,
 }
 
-spec fn proxies_held(seats: [Seat], holder: Int) -> Int {
+pub spec fn proxies_held(seats: [Seat], holder: Int) -> Int {
   seats.count(seat => seat.presence is :by_proxy(each) and each == holder)
 }
 
