@@ -63,6 +63,7 @@ pub proof fn full_support_does_best(majority: Majority, seats: [Seat], full: [Se
   require differs_only_in_votes(seats, full), has_full_support(full)
   claim if has_majority(majority, seats) { has_majority(majority, full) }
 
+  // No yes is lost.
   prove yes_votes(full) >= yes_votes(seats)
 
   // The base may grow, but only by members who vote yes.

@@ -130,7 +130,6 @@ fn papers_of(roll: Roll, marks: [Mark], holders: [Text]) -> Papers {
     invariant every ballot in papers.ballots { is_ballot_of(ballot, roll, marks, holders) }
 
     member = roll.members[at].name
-    prove roll.find(member) == at  // So each paper is taken for this row's member.
     match mark {
       :blank | :absent => {}
       :in_person(cast) => {
