@@ -9,7 +9,7 @@ It's a Stet library, with a small command that drives it.
     stet build -o tmp/carry
     tmp/carry examples/sitting.json
 
-With no file it reads standard input, and `--brief` leaves out the roll calls. It exits with 0 whatever the verdicts are, with 1 for a mistake in the file, with 2 for a wrong option or a file that can't be read, and with 3 if output couldn't be written, or 141 if its reader closed the pipe. One of the example's rulings begins:
+With no file it reads standard input. `--sheet SHEET` takes the members and their votes from [the clerk's spreadsheet](#the-clerks-spreadsheet), and `--brief` leaves out the roll calls, with or without a sheet. It exits with 0 whatever the verdicts are, with 1 for a mistake in the file or the sheet, with 2 for a wrong option or a file or sheet that can't be read, and with 3 if output couldn't be written, or 141 if its reader closed the pipe. One of the example's rulings begins:
 
     FAILED: Two-year terms (constitutional)
     7 yes, 1 no, 1 abstained, 0 not voting, 1 absent
@@ -64,6 +64,64 @@ A share is written `"more than 1/2"` or `"at least 2/3"`, and unanimity is `"at 
 
 [NOTES.md](NOTES.md) has the finer points, such as which of two proxies stands.
 
+## The clerk's spreadsheet
+
+    tmp/carry examples/orders.json --sheet examples/sheet.csv
+
+With `--sheet`, the JSON holds only `standing_orders` and any `regions`, as [examples/orders.json](examples/orders.json) does. The sheet has a row for each member, in the roll's order, and a column for each motion. This is [examples/sheet.csv](examples/sheet.csv):
+
+    Name,Region,Proxy,[Notes],Free buses for under-18s (ordinary),Two-year terms (constitutional),Pizza at every sitting (ordinary)
+    Amara,North,,chair,yes,yes,
+    Ben,North,,,no,yes,
+    Chloé,North,,,abstain,yes,
+    Dev,North,Amara,,yes by proxy,yes by proxy,
+    Elif,Coast,,,yes,yes,
+    Finn,Coast,,,no,yes,
+    Grace,Coast,,,present,abstain,
+    Hamza,Islands,,,yes,no,
+    Isla,Islands,,,yes,yes,
+    Jun,Islands,,"ill, sends apologies",absent,,
+
+Save it as "CSV UTF-8". It may have a byte order mark, and either line ending. The first heading is `Name`, and the comma, semicolon or tab after it is the separator. Spaces around a cell's text are ignored. The other columns come in any order:
+
+| Heading | What's under it |
+|-|-|
+| `Region` | The member's region |
+| `Proxy` (optional) | The holder whom the member named. It matters only where the mark says `by proxy` |
+| A motion's title, then its exact kind in parentheses | Each member's mark. Motions are reported left to right, and two may share a heading |
+| Your own, in square brackets, like `[Email]` | Anything. It's ignored |
+
+A row with nothing outside your own columns is skipped, and so is an empty column with no heading.
+
+| Mark | For that motion, the member |
+|-|-|
+| `yes`, `no`, `abstain` | Was there in person, and voted so |
+| `present` | Was there in person, and didn't vote |
+| One of those four, then `by proxy` | Wasn't there, but gave their holder a proxy. The holder cast that vote or, for `present`, none |
+| `absent`, or nothing | Was neither there nor represented |
+
+Case, spacing and invisible characters don't matter in a mark, or in the headings `Name`, `Region` and `Proxy`.
+
+A motion gets the report that it would get from JSON. Its proxies are checked in the order of the rows, so if a holder has left or has too many, the proxy and its ballot are set aside, and the motion is still ruled on.
+
+You can run it between votes. A motion with nothing under its heading gets no ruling, and just this line:
+
+    NOT YET PUT: Pizza at every sitting (ordinary)
+
+These mistakes exit with 1, and no report is printed:
+- Any other heading or mark, a missing `Region` column, or `Name`, `Region` or `Proxy` twice.
+- Anything in a column that has no heading.
+- `by proxy` for a member with no holder.
+- A blank name or region, a member who is there twice, a region that isn't among the JSON's `regions`, or a blank or a repeat in that list.
+- Broken quoting, or a member's row with more or fewer cells than the headings.
+- Text that isn't UTF-8.
+- JSON that also has `roll`, `present`, `proxies` or `motions`.
+
+A message names any cell or row at fault as your spreadsheet does. If the mistakes are all in marks, every one is listed, row by row:
+
+    carry: E2: "yse" isn't a mark. Write yes, no, abstain or present, with or without "by proxy", or absent
+    carry: F9: "no by proxy" needs a holder, but the member has none under Proxy
+
 ## The library
 
 Add it to a Stet project with `stet add DIR youth/carry`, where DIR is this folder and the scope is your choice, and then write `import youth/carry`. [carry.stet](carry.stet) lists what you get.
@@ -72,7 +130,9 @@ Add it to a Stet project with `stet add DIR youth/carry`, where DIR is this fold
 
 Build the roll with `Roll.with_regions(entries, regions)`, which refuses what the file would. It and `Sitting.from_json` fail with a `RegionError` for a blank or a repeat in the list, or a member whose region isn't listed. `Roll.new(entries)` takes no list, so there a misspelling makes a region.
 
-A motion with a million members in 50 regions takes two or three seconds. The search for a failed motion's reversal grows with about the cube of the number of regions, and is slowest when many members abstain. These are the slowest cases that have been tried, and worse ones may exist:
+`SheetSitting.from_csv(orders, sheet)` takes the bytes of the JSON and of a sheet. It returns the `roll` and the `motions`, each of which is `:ruled` or `:not_yet_put`, and `report_sheet_motion` writes either as text. For a mistake in the sheet it fails with a `SheetError`, whose `mistakes` each have a `row`, any `column` and the `problem`. Those count from 0, so A1 is row 0, column 0. For one in the JSON it fails with a `json.Error`, `ExtraFields` or a `RegionError`.
+
+A sheet of 380 members and 10 motions takes about 0.01 seconds, and one of 20,000 members and 50 motions about 1.5, both in three regions. A motion with a million members in 50 regions takes two or three seconds. The search for a failed motion's reversal grows with about the cube of the number of regions, and is slowest when many members abstain. These are the slowest cases that have been tried, and worse ones may exist:
 
 | Regions | Members | Time | Memory |
 |-|-|-|-|
@@ -104,6 +164,11 @@ With 4,000 regions it has taken about 100 seconds.
 - No fewer changes would reverse the verdict, with any number of regions. That covers every change by those present or represented: to yes, to no, to abstaining or to not voting.
 - A ruling has no reversal only if the motion wouldn't carry however those present or represented voted.
 
+**Proved,** for a sheet's motion, once its marks and holders have been read from their cells:
+- A member marked as there in person is counted so, with the vote in their mark. One marked `absent`, or not at all, is absent.
+- A member marked `by proxy` is either represented by their own holder, with the vote in their mark, or is absent. If the holder is there in person, and from the same region where that's required, the member is absent only if the holder is at the limit.
+- The votes counted and the ballots set aside add up to the votes in the marks. The proxies that stand and those listed as void add up to the `by proxy` marks.
+
 **Checked on every call:** that the search found a reversal where one is possible, and that its recount gives the opposite verdict. If not, the call panics and gives no ruling.
 
 **Only tested:**
@@ -111,4 +176,7 @@ With 4,000 regions it has taken about 100 seconds.
 - Which of several equally small reversals is shown.
 - Which spellings count as one name, or as blank. The proofs take that from `names.name_key`, so two spellings that it tells apart are two members or two regions to them.
 - Reading the file, including its shares, its list of regions and which lists apply to each motion. Which mistake a refusal names, and its wording.
+- Reading a sheet: its CSV and headings, what each mark's words mean, which member and motion each cell belongs to, which motions aren't yet put, and what's refused and at which cell.
+- That a sheet's motion gets the same report as it does from JSON, with its proxies in the order of the rows. Generated sittings are written both ways, and their reports compared.
+- That no cell can forge a line of a report or a message.
 - The report and the command. The proofs stop at the `Ruling`, so printing each figure in its place is only tested. So is the rule that no title, kind or name can forge a line, which is tried with every Unicode character.
