@@ -1,26 +1,30 @@
 # Notes
 
 ## Open questions about the spec
-None.
+- **May a chair who has already voted give a casting vote too?** The ticket for casting votes would count both, but the spec gives each member at most one vote (rule 1). So the ballot stands, and a casting vote that would otherwise have counted is set aside, because `the chair has already voted`. An abstention is a vote here, as it is everywhere else. If your chair is meant to have a second vote, the spec and rule 1 have to change.
 
 ## Rules that must always hold
-1. Nobody votes twice: each member contributes at most one vote, in person or by proxy.
+1. Nobody votes twice: each member contributes at most one vote, in person or by proxy. A casting vote is the chair's one vote.
 2. My vote is counted as I cast it, and nobody casts it but me or the proxy that I named.
 3. No motion carries without a quorum, even when support is unanimous.
 4. Majorities are compared as exact fractions, with abstentions treated as the standing orders direct.
 5. A motion that has a quorum carries exactly when it has its majority and the support of enough regions.
-6. The vote changes in a ruling would really reverse it, and no fewer would. They name each member once, and the recount is the count with just those changes.
+6. The vote changes in a ruling would really reverse it, and no fewer would. They name each member once, and the recount is the count with just those changes. They start from the votes as counted, including any casting vote, without asking again whether there's a tie.
 7. Every figure in a ruling is right for the votes, and the verdict follows from the figures.
 8. Each member counts in the region that the roll gives them, and each region counts once. When the regions are listed, a ruling counts exactly those, and a member of any other region gets the file refused.
-9. Nothing is dropped unseen: every ballot is counted or set aside, and every proxy stands or is listed as void.
+9. Nothing is dropped unseen: every ballot is counted or set aside, and every proxy stands or is listed as void. Every casting vote is shown, as counted or as set aside.
 10. All of these hold just as well when a region has no members.
 11. No title or kind can forge a line of a report, and no cell of a sheet can forge a line of a report or a message.
-12. A sheet's motion that has been put gets exactly the report that the same roll, attendance, proxies and ballots get as JSON.
+12. A sheet's motion that has been put gets exactly the report that the same roll, attendance, proxies, ballots and casting vote get as JSON.
 13. Every mark in a sheet is read for its own row's member and its own column's motion, or the sheet is refused. None is guessed at, or dropped unseen.
+14. A casting vote counts only on a tie, at a vote that has its quorum.
 
 ## Other rules
 - A member who abstains counts toward the quorum, which is about who is there and not how they vote. So no change of votes reverses "without quorum", and that ruling says how many more members were needed.
-- A tie is decided by the share alone, and the chair has no casting vote. It fails "more than 1/2" and meets "at least 1/2".
+- Unless a casting vote counts, a tie is decided by the share alone. It fails "more than 1/2" and meets "at least 1/2".
+- The chair is whoever a motion's casting vote names, and may differ from one motion to the next. A `casting_vote` of `null` is no casting vote.
+- Only a ballot that's counted as the chair's own vote stops their casting vote. One that they cast as a proxy's holder doesn't, and nor do ballots of theirs that were set aside.
+- A casting vote that's set aside has the chair's name as it was typed, as a ballot does.
 - A share is never met by nobody. A motion or a region where everybody abstains fails, though 0 is "at least 2/3" of 0.
 - A share of 0, or one that can't be reached, such as "more than 1/1", is refused. A fixed number that's larger than the roll or the number of regions is accepted, and is never met.
 - Members' names and regions match whatever their case, the kind or number of spaces around or between their words, any invisible characters in them, or how an accent was typed. So that Turkish capitals match, i, ı, I and İ are one letter. A name with nothing to see is blank. Kinds of motion have to match exactly.
@@ -46,5 +50,6 @@ None.
 - A heading is the clerk's own only if it's all in one pair of square brackets. So `[Draft] Buses (ordinary) [2]` is refused, and not ignored.
 - A holder in a sheet's `Proxy` column who isn't on the roll is no mistake. The proxy and its ballot are set aside, as they are in JSON.
 - `by proxy` with no holder counts as a mistake in the mark, and the message names the mark's cell. Of any other mistakes, only the first is named, looking at the JSON's fields, the encoding, the quoting, the headings, the rows' cells, and then the regions and the roll.
+- A casting mark takes the place of the chair's ballot. If the casting vote is set aside, the chair is present and not voting. It can't be given `by proxy`.
 - With a sheet, JSON that has `roll`, `present`, `proxies` or `motions` is refused even if the field is empty or `null`.
 - A message about a cell shows line breaks, other control characters and direction marks as U+FFFD.
