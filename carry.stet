@@ -3,6 +3,7 @@ pub module
 
 import ./src/attendance
 import ./src/ballots
+import ./src/casting
 import ./src/counts
 import ./src/mistakes
 import ./src/reports
@@ -39,6 +40,8 @@ pub type Papers = rulings.Papers
 pub type Proxy = attendance.Proxy
 pub type Ballot = ballots.Ballot
 pub type Vote = seats.Vote
+pub type CastingVote = casting.CastingVote
+pub type Side = casting.Side
 
 // Its ruling.
 pub type Ruling = rulings.Ruling
@@ -56,6 +59,8 @@ pub type VoidProxy = attendance.VoidProxy
 pub type ProxyFault = attendance.ProxyFault
 pub type RejectedBallot = ballots.RejectedBallot
 pub type BallotFault = ballots.BallotFault
+pub type CastingOutcome = casting.CastingOutcome
+pub type CastingFault = casting.CastingFault
 
 // A whole sitting, read from JSON.
 pub type Sitting = sittings.Sitting

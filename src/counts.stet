@@ -155,7 +155,7 @@ pub proof fn empty_region_gives_no_support(
   prove in_region(seats, region).is_empty()
 }
 
-fn Quorum.hurdle(self, seats: [Seat]) -> Hurdle {
+internal fn Quorum.hurdle(self, seats: [Seat]) -> Hurdle {
   claim shows(result, @minimum, attending(self, seats), seats.size)
   claim result.is_cleared() == has_quorum(self, seats)
 

@@ -3,16 +3,23 @@ import ./attendance {
   Attendance, Proxy, VoidProxy, gave_proxy, is_marked_present, presences_after, voided,
 }
 import ./ballots { Ballot, Poll, RejectedBallot, chose, uncounted }
+import ./casting { CastingOutcome, CastingVote, cast }
 import ./counts { Count, Requirements, carries, follows_from_hurdles, has_quorum, is_count_of }
 import ./reversals { Reversal, is_out_of_reach, is_reversal_of, takes_at_least }
 import ./rolls { Roll }
 import ./seats { Seat, Stance, Vote }
 
 // What the organizers recorded for one motion. None of it has been validated.
-pub data Papers { present: List<Text>, proxies: List<Proxy> = [], ballots: List<Ballot> }
+pub data Papers {
+  present: List<Text>,
+  proxies: List<Proxy> = [],
+  ballots: List<Ballot>,
+  casting_vote: CastingVote? = none,
+}
 
 // Members and regions are given by their positions on the roll. There's no reversal if no change of
-// votes would reverse the verdict.
+// votes would reverse the verdict. A casting vote that counted is in the chair's seat, and so in
+// the count.
 pub data Ruling {
   count: Count,
   reversal: Reversal?,
@@ -20,6 +27,7 @@ pub data Ruling {
   strangers: List<Text>,
   void_proxies: List<VoidProxy>,
   rejected_ballots: List<RejectedBallot>,
+  casting_vote: CastingOutcome? = none,
 }
 
 pub spec fn proxies_held(seats: [Seat], holder: Int) -> Int {
@@ -106,12 +114,18 @@ pub fn rule(roll: Roll, requirements: Requirements, papers: Papers) -> Ruling {
 
   attendance = Attendance.of(roll, requirements.proxies, papers.present, papers.proxies)
   poll = Poll.of(roll, attendance.presences, papers.ballots)
+  var seats = take poll.seats, casting_vote: CastingOutcome? = none
+  if papers.casting_vote is some(given) {
+    casting_vote = cast(given, roll, requirements.quorum, edit seats)
+  }
+
   Ruling {
-    count: requirements.count(poll.seats, roll.regions.size),
-    reversal: Reversal.find(requirements, poll.seats, roll.regions.size),
-    seats: poll.seats,
+    count: requirements.count(seats, roll.regions.size),
+    reversal: Reversal.find(requirements, seats, roll.regions.size),
+    seats,
     strangers: attendance.strangers,
     void_proxies: attendance.void_proxies,
     rejected_ballots: poll.rejected,
+    casting_vote,
   }
 }

@@ -58,3 +58,42 @@ test "regions with no members at all still get a ruling" {
   expect ruling.count.verdict == :without_quorum and ruling.reversal is none
   expect ruling.count.regional?.regions.size == 2
 }
+
+// Bo's yes, which Ann casts as his proxy, ties with Di's no. Ann is in the chair.
+fn tied_papers(chairs_ballots: [Vote]) -> Papers {
+  Papers {
+    ..papers(),
+    ballots: papers().ballots[1..] + chairs_ballots.map(vote => Ballot { member: "Ann", vote }),
+    casting_vote: CastingVote { chair: "Ann", vote: :yes },
+  }
+}
+
+test "a chair who holds a proxy can carry a tied motion" {
+  ruling = rule(small_roll(), allowing_proxies(), tied_papers([]))
+  expect ruling.casting_vote == :counted(0, :yes, 1)
+  expect ruling == Ruling {
+    ..rule(small_roll(), allowing_proxies(), papers()),
+    casting_vote: ruling.casting_vote,
+  }
+}
+
+test "a chair whose ballots were all set aside still has a casting vote" {
+  ruling = rule(small_roll(), allowing_proxies(), tied_papers([:yes, :no]))
+  expect ruling.casting_vote == :counted(0, :yes, 1)
+  expect ruling.count.tally == Tally { yes: 2, no: 1, abstain: 1, absent: 1 }
+  expect ruling.rejected_ballots.map(rejected => rejected.fault) == [:conflicting, :conflicting]
+}
+
+test "a chair whose ballot is counted gets no second vote" {
+  own = each(Vote.all)
+  var tied = tied_papers([own])
+  if own != :abstain {
+    tied.ballots[1] = Ballot { member: "Cy", vote: if own == :yes { :no } else { :yes } }
+  }
+
+  ruling = rule(small_roll(), allowing_proxies(), tied)
+  expect ruling.casting_vote is some(:set_aside(_, :already_voted))
+  expect ruling.count.verdict == :failed and ruling.seats[0].vote == own
+  expect Ruling { ..ruling, casting_vote: none }
+    == rule(small_roll(), allowing_proxies(), Papers { ..tied, casting_vote: none })
+}
