@@ -39,8 +39,14 @@ table stance_words(stance: Stance) -> Str {
 pub fn report(roll: Roll, motion: RuledMotion, has_roll_call: Bool) -> Text {
   ruling = motion.ruling
   heading = "{headline(ruling.count.verdict)}: {motion.title} ({motion.kind})"
+  var summary: List<List<Text>> = [[heading], [tally_words(ruling.count.tally)]]
+  if ruling.casting_vote is some(:counted(chair, vote, tied_at)) {
+    name = roll.members[chair].name
+    summary.push(["Tied at {tied_at} each. {name} gave the casting vote: {vote.name}."])
+  }
+
   var sections: List<Text> = [
-    format_table([[heading], [tally_words(ruling.count.tally)]], []),
+    format_table(summary, []),
     tests_table(motion.requirements, ruling.count),
   ]
   if motion.requirements.regional is some(support) and ruling.count.regional is some(regional) {
@@ -189,6 +195,10 @@ fn set_aside_rows(ruling: Ruling) -> List<List<Text>> {
     ballot = rejected.ballot
     caster = if ballot.cast_by is some(name) { ", cast by {name}" } else { "" }
     rows.push(["ballot of {ballot.member} ({ballot.vote.name}{caster})", rejected.fault.reason])
+  }
+
+  if ruling.casting_vote is some(:set_aside(given, fault)) {
+    rows.push(["casting vote of {given.chair} ({given.vote.name})", fault.reason])
   }
 
   rows

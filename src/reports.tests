@@ -1,5 +1,6 @@
 import ./attendance { Proxy, ProxyRules }
 import ./ballots { Ballot }
+import ./casting { CastingVote }
 import ./fixtures { majority, needing, seats_from, small_roll, with_regions }
 import ./rolls { Entry }
 import ./rulings { Papers, rule }
@@ -136,6 +137,48 @@ test "each paper that's set aside is printed with its own reason" {
     """
   expect report_on(needing("more than 1/2"), papers)
     .contains("proxy from Bo to Ann  proxies aren't allowed on this kind of motion\n")
+}
+
+test "a casting vote that counts follows the tally, with the name as the roll spells it" {
+  papers = Papers {
+    present: ["Ann", "Bo", "Di"],
+    ballots: [Ballot { member: "Ann", vote: :yes }, Ballot { member: "Bo", vote: :no }],
+    casting_vote: CastingVote { chair: "dI ", vote: :no },
+  }
+
+  expect report_on(needing("at least 1/2"), papers).lines()[..4] == [
+    "FAILED: Free buses (ordinary)",
+    "1 yes, 2 no, 0 abstained, 0 not voting, 2 absent",
+    "Tied at 1 each. Di gave the casting vote: no.",
+    "",
+  ]
+}
+
+test "a chair who has voted has their casting vote set aside, last and as it was typed" {
+  papers = Papers {
+    present: ["Ann", "Bo"],
+    ballots: [
+      Ballot { member: "Ann", vote: :yes },
+      Ballot { member: "Bo", vote: :no },
+      Ballot { member: "Cy", vote: :no },
+    ],
+    casting_vote: CastingVote { chair: "ANN", vote: :yes },
+  }
+
+  text = report_on(needing("more than 1/2"), papers)
+  expect text.starts_with("FAILED: ") and not text.contains("Tied at")
+  expect text.cut_text("Set aside:\n").1 == """
+      ballot of Cy (no)          the member isn't present in person
+      casting vote of ANN (yes)  the chair has already voted
+
+    Roll call:
+      Ann  North  yes
+      Bo   North  no
+      Cy   North  absent
+      Di   South  absent
+      Ed   South  absent
+
+    """
 }
 
 test "it says when proxies count toward the quorum, and when the base is the whole roll" {
@@ -372,22 +415,39 @@ test "one very long name on a ballot doesn't stretch the other rows" {
   expect text.contains("\n  ballot of Zed (no)  the member isn't on the roll\n")
 }
 
-// Each place where a sitting has free text.
-type Place = title | kind | member | region | stranger | giver | holder | voter | caster
+// Each place where a sitting has free text. `chair` is a member whose casting vote counts, and
+// `unknown_chair` is the name on one that's set aside.
+type Place =
+  | title
+  | kind
+  | member
+  | region
+  | stranger
+  | giver
+  | holder
+  | voter
+  | caster
+  | chair
+  | unknown_chair
 
 // A report with several rows in each table, which has this text in one place.
 fn report_with(text: Str, place: Place) -> Text {
   typed = Place.all.map(other => if other == place { "{text}" } else { "{other.name}" })
-  [title, kind, member, region, stranger, giver, holder, voter, caster] =
-    typed else panic("there are nine places")
+  [title, kind, member, region, stranger, giver, holder, voter, caster, chair, unknown_chair] =
+    typed else panic("there are eleven places")
 
-  entries = [Entry { name: member, region }, Entry { name: "Bo", region: "South" }]
+  entries = [Entry { name: member, region }, Entry { name: chair, region: "South" }]
   roll = Roll.new(entries) catch _ { panic("the roll is valid") }
   requirements = with_regions(needing("more than 1/2"), "at least 2", majority("more than 1/2"))
   papers = Papers {
-    present: [member, "Bo", stranger],
+    present: [member, chair, stranger],
     proxies: [Proxy { member: giver, holder }],
     ballots: [Ballot { member: voter, vote: :yes, cast_by: caster }],
+    casting_vote: match place {
+      :chair => CastingVote { chair, vote: :yes }
+      :unknown_chair => CastingVote { chair: unknown_chair, vote: :yes }
+      else => none
+    },
   }
 
   ruling = rule(roll, requirements, papers)
