@@ -523,3 +523,256 @@ test "a damaged sheet is refused or ruled on, and never crashes" (position: u16,
     expect report_sheet_motion(sitting.roll, motion, has_roll_call: true).ends_with("\n")
   }
 }
+
+const orders_for_ties = [
+  `"standing_orders": {`,
+  `  "ordinary": {QUORUM, "majority": HALF, "proxies": {"max_held": 1}},`,
+  `  "procedural": {QUORUM, "majority": {"share": "at least 1/2", "base": "yes_and_no"}},`,
+  `  "constitutional": {QUORUM, "majority": {"share": "at least 2/3", "base": "yes_and_no"}},`,
+  `  "regional": {QUORUM, "majority": HALF, "regional": {"regions": "at least 2", "majority": HALF}}}`,
+].join("\n")
+  .replace("QUORUM", `"quorum": {"minimum": "more than 1/2", "counts_proxies": true}`)
+  .replace("HALF", `{"share": "more than 1/2", "base": "yes_and_no"}`)
+
+// A sitting of eight members, of whom Hamza is away.
+fn sitting_of(motions: [Text]) -> Text {
+  members = [
+    `"roll": [{"name": "Amara", "region": "North"}, {"name": "Ben", "region": "North"},`,
+    `  {"name": "Chloé", "region": "North"}, {"name": "Dev", "region": "Coast"},`,
+    `  {"name": "Elif", "region": "Coast"}, {"name": "Finn", "region": "Coast"},`,
+    `  {"name": "Grace", "region": "Islands"}, {"name": "Hamza", "region": "Islands"}],`,
+    `"present": ["Amara", "Ben", "Chloé", "Dev", "Elif", "Finn", "Grace"]`,
+  ].join("\n")
+  "\{{orders_for_ties}, {members}, \"motions\": [{motions.join(", ")}]}"
+}
+
+// `votes` is written like "Ben:yes Dev:no".
+fn motion_of(title: Str, kind: Str, votes: Str, other_fields: [Text]) -> Text {
+  ballots =
+    votes.words().map(vote => `{"member": "` + vote.replace(":", `", "vote": "`) + `"}`).join(", ")
+  fields: List<Text> = ["\"title\": \"{title}\", \"kind\": \"{kind}\", \"ballots\": [{ballots}]"]
+  "\{{(fields + other_fields).join(", ")}}"
+}
+
+fn casting_of(chair: Str, vote: Str) -> Text {
+  "\"casting_vote\": \{\"chair\": \"{chair}\", \"vote\": \"{vote}\"}"
+}
+
+const three_each = "Ben:yes Dev:yes Grace:yes Chloé:no Elif:no Finn:no"
+
+fn expect_reports(options: Str, motions: [Text], reports: Text) {
+  with_tool(() => {
+    expect run_command(options, input: sitting_of(motions))
+      == CommandResult { exit_code: 0, stdout: reports }
+  })
+}
+
+test "a casting vote breaks a tie, and every part of the report includes it" with scenarios {
+  motion = motion_of("Free buses", "ordinary", three_each, [casting_of(" AMARA", "yes")])
+  reports = """
+    CARRIED: Free buses (ordinary)
+    4 yes, 3 no, 0 abstained, 0 not voting, 1 absent
+    Tied at 3 each. Amara gave the casting vote: yes.
+
+    Test      Rule                                            Share             Needed  Had
+    Quorum    more than 1/2 of members in person or by proxy  1/2 of 8 = 4           5    7  met
+    Majority  more than 1/2 of yes and no votes               1/2 of 7 = 3 1/2       4    4  met
+
+    It would have failed with 1 vote changed to no, and no fewer. For example:
+      Amara  North  yes
+    That would make it 3 yes to 4 no: majority short by 1 (had 3, needed 4).
+
+    Roll call:
+      Amara  North    yes
+      Ben    North    yes
+      Chloé  North    no
+      Dev    Coast    yes
+      Elif   Coast    no
+      Finn   Coast    no
+      Grace  Islands  yes
+      Hamza  Islands  absent
+
+    """
+  expect_reports("", [motion], reports)
+}
+
+test "after a casting vote, the usual tests decide" with scenarios {
+  motions = [
+    motion_of("Adjourn", "procedural", three_each, [casting_of("Amara", "no")]),
+    motion_of("Adjourn, with no casting vote", "procedural", three_each, []),
+    motion_of("Two-year terms", "constitutional", three_each, [casting_of("Amara", "yes")]),
+  ]
+  reports = """
+    FAILED: Adjourn (procedural)
+    3 yes, 4 no, 0 abstained, 0 not voting, 1 absent
+    Tied at 3 each. Amara gave the casting vote: no.
+
+    Test      Rule                                            Share             Needed  Had
+    Quorum    more than 1/2 of members in person or by proxy  1/2 of 8 = 4           5    7  met
+    Majority  at least 1/2 of yes and no votes                1/2 of 7 = 3 1/2       4    3  short by 1
+
+    It would have carried with 1 vote changed to yes, and no fewer. For example:
+      Amara  North  no
+    That would make it 4 yes to 3 no: majority met (had 4, needed 4).
+
+    ================================================================================
+    CARRIED: Adjourn, with no casting vote (procedural)
+    3 yes, 3 no, 0 abstained, 1 not voting, 1 absent
+
+    Test      Rule                                            Share         Needed  Had
+    Quorum    more than 1/2 of members in person or by proxy  1/2 of 8 = 4       5    7  met
+    Majority  at least 1/2 of yes and no votes                1/2 of 6 = 3       3    3  met
+
+    It would have failed with 1 vote changed to no, and no fewer. For example:
+      Ben  North  yes
+    That would make it 2 yes to 4 no: majority short by 1 (had 2, needed 3).
+
+    ================================================================================
+    FAILED: Two-year terms (constitutional)
+    4 yes, 3 no, 0 abstained, 0 not voting, 1 absent
+    Tied at 3 each. Amara gave the casting vote: yes.
+
+    Test      Rule                                            Share             Needed  Had
+    Quorum    more than 1/2 of members in person or by proxy  1/2 of 8 = 4           5    7  met
+    Majority  at least 2/3 of yes and no votes                2/3 of 7 = 4 2/3       5    4  short by 1
+
+    It would have carried with 1 vote changed to yes, and no fewer. For example:
+      Chloé  North  no
+    That would make it 5 yes to 2 no: majority met (had 5, needed 5).
+
+    """
+  expect_reports("--brief", motions, reports)
+}
+
+test "a casting vote counts in the chair's region" with scenarios {
+  motion = motion_of("Move the sitting north", "regional", three_each, [casting_of("Amara", "yes")])
+  reports = """
+    CARRIED: Move the sitting north (regional)
+    4 yes, 3 no, 0 abstained, 0 not voting, 1 absent
+    Tied at 3 each. Amara gave the casting vote: yes.
+
+    Test      Rule                                            Share             Needed  Had
+    Quorum    more than 1/2 of members in person or by proxy  1/2 of 8 = 4           5    7  met
+    Majority  more than 1/2 of yes and no votes               1/2 of 7 = 3 1/2       4    4  met
+    Regions   at least 2 regions                                                     2    2  met
+
+    A region supports it with more than 1/2 of yes and no votes there:
+    Region   Yes  No  Abstained  Not voting  Absent  Share             Needed
+    North      2   1          0           0       0  1/2 of 3 = 1 1/2       2  met
+    Coast      1   2          0           0       0  1/2 of 3 = 1 1/2       2  short by 1
+    Islands    1   0          0           0       1  1/2 of 1 = 1/2         1  met
+
+    It would have failed with 1 vote changed to no, and no fewer. For example:
+      Amara  North  yes
+    That would make it 3 yes to 4 no: majority short by 1 (had 3, needed 4), regions short by 1 (had 1, needed 2).
+
+    """
+  expect_reports("--brief", [motion], reports)
+}
+
+test "a vote with no yes and no no is tied" with scenarios {
+  votes = "Ben:abstain Chloé:abstain Dev:abstain Elif:abstain"
+  motion = motion_of("Pizza", "ordinary", votes, [casting_of("Grace", "yes")])
+  reports = """
+    CARRIED: Pizza (ordinary)
+    1 yes, 0 no, 4 abstained, 2 not voting, 1 absent
+    Tied at 0 each. Grace gave the casting vote: yes.
+
+    Test      Rule                                            Share           Needed  Had
+    Quorum    more than 1/2 of members in person or by proxy  1/2 of 8 = 4         5    7  met
+    Majority  more than 1/2 of yes and no votes               1/2 of 1 = 1/2       1    1  met
+
+    It would have failed with 1 vote changed to no, and no fewer. For example:
+      Grace  Islands  yes
+    That would make it 0 yes to 1 no: majority short by 1 (had 0, needed 1).
+
+    """
+  expect_reports("--brief", [motion], reports)
+}
+
+test "a casting vote that's out of order is set aside, with the reason" with scenarios {
+  motions = [
+    motion_of("A stranger in the chair", "ordinary", "Ben:yes Chloé:yes Dev:yes Elif:no Finn:no", [
+      casting_of("Zed", "no"),
+    ]),
+    motion_of("The chair has left", "ordinary", three_each, [casting_of("Hamza", "yes")]),
+    motion_of("A thin house", "ordinary", "Ben:yes Chloé:no", [
+      `"present": ["Amara", "Ben", "Chloé", "Dev"]`,
+      casting_of("Amara", "yes"),
+    ]),
+    motion_of("Level only with a bad ballot", "ordinary", three_each.replace("Grace", "Hamza"), [
+      casting_of("Amara", "no"),
+    ]),
+  ]
+  reports = """
+    CARRIED: A stranger in the chair (ordinary)
+    3 yes, 2 no, 0 abstained, 2 not voting, 1 absent
+
+    Test      Rule                                            Share             Needed  Had
+    Quorum    more than 1/2 of members in person or by proxy  1/2 of 8 = 4           5    7  met
+    Majority  more than 1/2 of yes and no votes               1/2 of 5 = 2 1/2       3    3  met
+
+    It would have failed with 1 vote changed to no, and no fewer. For example:
+      Ben  North  yes
+    That would make it 2 yes to 3 no: majority short by 1 (had 2, needed 3).
+
+    Set aside:
+      casting vote of Zed (no)  the chair isn't on the roll
+
+    ================================================================================
+    FAILED: The chair has left (ordinary)
+    3 yes, 3 no, 0 abstained, 1 not voting, 1 absent
+
+    Test      Rule                                            Share         Needed  Had
+    Quorum    more than 1/2 of members in person or by proxy  1/2 of 8 = 4       5    7  met
+    Majority  more than 1/2 of yes and no votes               1/2 of 6 = 3       4    3  short by 1
+
+    It would have carried with 1 vote changed to yes, and no fewer. For example:
+      Chloé  North  no
+    That would make it 4 yes to 2 no: majority met (had 4, needed 4).
+
+    Set aside:
+      casting vote of Hamza (yes)  the chair isn't present in person
+
+    ================================================================================
+    WITHOUT QUORUM: A thin house (ordinary)
+    1 yes, 1 no, 0 abstained, 2 not voting, 4 absent
+
+    Test      Rule                                            Share         Needed  Had
+    Quorum    more than 1/2 of members in person or by proxy  1/2 of 8 = 4       5    4  short by 1
+    Majority  more than 1/2 of yes and no votes               1/2 of 2 = 1       2    1  short by 1
+
+    No change of votes would carry it. A quorum needed 1 more member in person or by proxy.
+
+    Set aside:
+      casting vote of Amara (yes)  the motion has no quorum
+
+    ================================================================================
+    FAILED: Level only with a bad ballot (ordinary)
+    2 yes, 3 no, 0 abstained, 2 not voting, 1 absent
+
+    Test      Rule                                            Share             Needed  Had
+    Quorum    more than 1/2 of members in person or by proxy  1/2 of 8 = 4           5    7  met
+    Majority  more than 1/2 of yes and no votes               1/2 of 5 = 2 1/2       3    2  short by 1
+
+    It would have carried with 1 vote changed to yes, and no fewer. For example:
+      Chloé  North  no
+    That would make it 3 yes to 2 no: majority met (had 3, needed 3).
+
+    Set aside:
+      ballot of Hamza (yes)       the member isn't present in person
+      casting vote of Amara (no)  the vote wasn't tied
+
+    """
+  expect_reports("--brief", motions, reports)
+}
+
+test "a casting vote that isn't yes or no gets the file refused" with scenarios {
+  motion = motion_of("Free buses", "ordinary", three_each, [casting_of("Amara", "abstain")])
+  with_tool(() => {
+    expect run_command("", input: sitting_of([motion])) == CommandResult {
+      exit_code: 1,
+      stderr: "carry: \"motions[0].casting_vote.vote\": must be yes or no\n",
+    }
+  })
+}

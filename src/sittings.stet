@@ -2,6 +2,7 @@
 import json { Json }
 import ./attendance { Proxy }
 import ./ballots { Ballot }
+import ./casting { CastingVote }
 import ./counts { Requirements }
 import ./rolls { Entry, RegionError, Roll, RollError }
 import ./rulings { Papers, Ruling, rule }
@@ -22,6 +23,7 @@ data Motion {
   present: List<Text>?,
   proxies: List<Proxy>?,
   ballots: List<Ballot>,
+  casting_vote: CastingVote?,
 }
 
 pub data RuledMotion { title: Text, kind: Text, requirements: Requirements, ruling: Ruling }
@@ -53,6 +55,7 @@ pub fn Sitting.from_json(source: [u8]) -> Sitting
       present: motion.present else copy file.present,
       proxies: motion.proxies else copy file.proxies,
       ballots: motion.ballots,
+      casting_vote: motion.casting_vote,
     }
 
     ruling = rule(roll, requirements, papers)

@@ -56,6 +56,30 @@ test "a mistake that could change a ruling is refused" {
   expect read_with(old_text, new_text) fails json.Error { .. }
 }
 
+fn with_casting_vote(value: Str) -> Sitting {
+  read_with(`"title": "Second",`, `"title": "Second", "casting_vote": ` + value + ",")
+}
+
+test "a casting vote is for its own motion alone, and null is none" {
+  motions = with_casting_vote(`{"chair": "Ann", "vote": "no"}`).motions
+  expect motions.map(motion => motion.ruling.casting_vote)
+    == [none, some(:counted(0, :no, 0)), none]
+  expect with_casting_vote("null").motions == Sitting.from_json(sample()).motions
+}
+
+test "a casting vote has to be one chair's yes or no" {
+  value = each(
+    `{"chair": "Ann", "vote": "abstain"}`,
+    `{"chair": "Ann", "vote": "Yes"}`,
+    `{"chair": "Ann", "vote": null}`,
+    `{"chair": "Ann"}`,
+    `{"vote": "yes"}`,
+    `{"chair": "Ann", "vote": "yes", "cast_by": "Bo"}`,
+    `{"chair": "Ann", "vote": "yes"}, "casting_vote": {"chair": "Ann", "vote": "no"}`,
+  )
+  expect with_casting_vote(value) fails json.Error { .. }
+}
+
 test "a kind of motion can't be defined twice" {
   other = `"ordinary": {"quorum": {"minimum": "at least 2", "counts_proxies": true}, "majority": {"share": "at least 1/1", "base": "present"}}, `
   expect read_with(`"ordinary": {`, other + `"ordinary": {`) fails json.Error { .. }
