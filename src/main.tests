@@ -489,7 +489,7 @@ test "a mistake in a sheet or its JSON is named, and nothing is ruled on" with s
     (
       ordinary_orders,
       "Name,[Notes],Region,Proxy,Buses (ordinary),Pizza (ordinary)\nAnn,\"chairs the\nmorning\",North,,yse,yes\n\nBo,,North,,no,no\nCy,,North,,yes,no by proxy\n",
-      "carry: E2: \"yse\" isn't a mark. Write yes, no, abstain or present, with or without \"by proxy\", or absent\n"
+      "carry: E2: \"yse\" isn't a mark. Write yes, no, abstain or present, with or without \"by proxy\", or absent. For a casting vote, write casting yes or casting no\n"
         + "carry: F5: \"no by proxy\" needs a holder, but the member has none under Proxy\n",
     ),
     (
@@ -773,6 +773,81 @@ test "a casting vote that isn't yes or no gets the file refused" with scenarios 
     expect run_command("", input: sitting_of([motion])) == CommandResult {
       exit_code: 1,
       stderr: "carry: \"motions[0].casting_vote.vote\": must be yes or no\n",
+    }
+  })
+}
+
+test "each of a sheet's motions may have a casting vote" with scenarios {
+  sheet = [
+    "Name,Region,Proxy,Free buses (ordinary),Longer lunch (ordinary)\n",
+    "Amara,North,,Casting  Yes,no\n",
+    "Ben,North,Amara,no by proxy,absent\n",
+    "Chloé,North,,yes,yes\n",
+    "Dev,Coast,,yes,casting no\n",
+    "Elif,Coast,,no,yes\n",
+    "Finn,Coast,,abstain,no\n",
+  ].join("")
+  with_sheet(sheet, ordinary_orders, () => {
+    result = run_command("orders.json --sheet sheet.csv")
+    expect result.exit_code == 0
+    expect result.stdout == """
+      CARRIED: Free buses (ordinary)
+      3 yes, 2 no, 1 abstained, 0 not voting, 0 absent
+      Tied at 2 each. Amara gave the casting vote: yes.
+
+      Test      Rule                                            Share             Needed  Had
+      Quorum    more than 1/2 of members in person or by proxy  1/2 of 6 = 3           4    6  met
+      Majority  more than 1/2 of yes and no votes               1/2 of 5 = 2 1/2       3    3  met
+
+      It would have failed with 1 vote changed to no, and no fewer. For example:
+        Amara  North  yes
+      That would make it 2 yes to 3 no: majority short by 1 (had 2, needed 3).
+
+      Roll call:
+        Amara  North  yes
+        Ben    North  no         proxy held by Amara
+        Chloé  North  yes
+        Dev    Coast  yes
+        Elif   Coast  no
+        Finn   Coast  abstained
+
+      ================================================================================
+      FAILED: Longer lunch (ordinary)
+      2 yes, 3 no, 0 abstained, 0 not voting, 1 absent
+      Tied at 2 each. Dev gave the casting vote: no.
+
+      Test      Rule                                            Share             Needed  Had
+      Quorum    more than 1/2 of members in person or by proxy  1/2 of 6 = 3           4    5  met
+      Majority  more than 1/2 of yes and no votes               1/2 of 5 = 2 1/2       3    2  short by 1
+
+      It would have carried with 1 vote changed to yes, and no fewer. For example:
+        Amara  North  no
+      That would make it 3 yes to 2 no: majority met (had 3, needed 3).
+
+      Roll call:
+        Amara  North  no
+        Ben    North  absent
+        Chloé  North  yes
+        Dev    Coast  no
+        Elif   Coast  yes
+        Finn   Coast  no
+
+      """
+  })
+}
+
+test "a second casting vote in a column gets the sheet refused" with scenarios {
+  sheet = [
+    "Name,Region,Free buses (ordinary)\n",
+    "Amara,North,casting yes\n",
+    "Ben,North,yes\n",
+    "Chloé,North,no\n",
+    "Dev,Coast,casting no\n",
+  ].join("")
+  with_sheet(sheet, ordinary_orders, () => {
+    expect run_command("orders.json --sheet sheet.csv") == CommandResult {
+      exit_code: 1,
+      stderr: "carry: C5: the motion already has a casting vote, in C2\n",
     }
   })
 }

@@ -1,6 +1,7 @@
 // Reads the marks in a motion's column, and rules on the papers that they stand for.
 import ./attendance { Proxy }
 import ./ballots { Ballot }
+import ./casting { CastingVote, Side }
 import ./counts { Requirements }
 import ./names { name_key }
 import ./rolls { Roll }
@@ -8,7 +9,12 @@ import ./rulings { Papers, Ruling, proxies_held, rule }
 import ./seats { Seat, Vote }
 
 // A blank means absent too, but a motion whose marks are all blank hasn't been put.
-pub type Mark = blank | absent | in_person(vote: Vote?) | by_proxy(vote: Vote?)
+pub type Mark =
+  | blank
+  | absent
+  | in_person(vote: Vote?)
+  | by_proxy(vote: Vote?)
+  | casting(vote: Side)
 
 pub fn Mark.read(cell: Str) -> Mark? {
   match name_key(cell) {
@@ -22,6 +28,8 @@ pub fn Mark.read(cell: Str) -> Mark? {
     "no by proxy" => :by_proxy(:no)
     "abstain by proxy" => :by_proxy(:abstain)
     "present by proxy" => :by_proxy(none)
+    "casting yes" => :casting(:yes)
+    "casting no" => :casting(:no)
     else => none
   }
 }
@@ -33,6 +41,7 @@ spec fn follows(seat: Seat, mark: Mark, holder: Str, roll: Roll) -> Bool {
     :in_person(vote) => seat.presence == :in_person and seat.vote == vote
     :by_proxy(vote) => seat.presence == :absent
       or (seat.presence is :by_proxy(at) and roll.find(holder) == at and seat.vote == vote)
+    :casting(_) => seat.presence == :in_person
   }
 }
 
@@ -44,6 +53,7 @@ pub fn rule_on_marks(
   holders: [Text],
 ) -> Ruling {
   require marks.size == roll.members.size and holders.size == marks.size
+  require marks.count(mark => mark is :casting(_)) <= 1
   claim result.seats.size == marks.size
 
   // `find` returns unless a name is too long to fit in memory.
@@ -75,7 +85,7 @@ pub fn rule_on_marks(
 
 spec fn vote_in(mark: Mark) -> Vote? {
   match mark {
-    :blank | :absent => none
+    :blank | :absent | :casting(_) => none
     :in_person(vote) | :by_proxy(vote) => vote
   }
 }
@@ -142,6 +152,10 @@ fn papers_of(roll: Roll, marks: [Mark], holders: [Text]) -> Papers {
         if cast is some(vote) {
           papers.ballots.push(Ballot { member, vote, cast_by: holder })
         }
+      }
+      :casting(vote) => {
+        papers.present.push(member)
+        papers.casting_vote = CastingVote { chair: member, vote }
       }
     }
   }

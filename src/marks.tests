@@ -29,6 +29,11 @@ test "no other mark is guessed at" {
     "by proxy",
     "absent by proxy",
     "yesby proxy",
+    "casting",
+    "casting abstain",
+    "casting present",
+    "casting yes by proxy",
+    "yes casting",
   )
   expect Mark.read(cell) is none
 }
@@ -40,6 +45,17 @@ test "each mark means the same in person and by proxy" {
   expect stances(ruling) == [stance, stance, :absent, :absent, :no]
   expect ruling.seats[0].presence == :in_person and ruling.seats[1].presence == :by_proxy(4)
   expect ruling.void_proxies.is_empty() and ruling.rejected_ballots.is_empty()
+}
+
+test "a casting mark is a chair who is there in person, and has no other vote" {
+  holders: List<Text> = ["", "Cy", "", "", ""]
+  tied = ruling_on(["yes", "no by proxy", "casting no", "", "abstain"], holders)
+  expect stances(tied) == [:yes, :no, :no, :absent, :abstain]
+  expect tied.casting_vote == :counted(2, :no, 1)
+
+  untied = ruling_on(["yes", "yes by proxy", "casting no", "", "abstain"], holders)
+  expect stances(untied) == [:yes, :yes, :silent, :absent, :abstain]
+  expect untied.casting_vote == :set_aside(CastingVote { chair: "Cy", vote: :no }, :not_tied)
 }
 
 test "a holder matters only where the mark says by proxy" {

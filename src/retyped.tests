@@ -41,19 +41,32 @@ fn any_members(edit rng: random.Rng) -> List<Member> {
 
 fn any_motion(edit rng: random.Rng, member_count: Size) -> Motion {
   is_put = rng.below(5) > 0
+  var marks: List<Text> =
+    List.filled_by(member_count, _ => if is_put { any_mark(edit rng) } else { "" })
+  if is_put and rng.below(2) == 0 {
+    marks[rng.below(member_count)] = pick(edit rng, ["casting yes", "casting no"])
+  }
+
   Motion {
     title: pick(edit rng, titles),
     kind: pick(edit rng, ["ordinary", "constitutional"]),
-    marks: List.filled_by(member_count, _ => if is_put { any_mark(edit rng) } else { "" }),
+    marks,
   }
 }
 
 fn as_json(members: [Member], motion: Motion) -> Text {
   var roll = List<Text>(), present = List<Text>(), proxies = List<Text>(), ballots = List<Text>()
+  var casting_vote = "null"
   for at, member in members {
     name = json.quote(member.name)
     holder = json.quote(member.holder)
     roll.push("\{\"name\": {name}, \"region\": \"{member.region}\"}")
+    if motion.marks[at].strip_prefix("casting ") is some(vote) {
+      present.push(name)
+      casting_vote = "\{\"chair\": {name}, \"vote\": \"{vote}\"}"
+      continue
+    }
+
     (word, by_proxy) = motion.marks[at].cut(' ')
     if word is "" | "absent" { continue }
     var ballot = "\"member\": {name}, \"vote\": \"{word}\""
@@ -69,7 +82,8 @@ fn as_json(members: [Member], motion: Motion) -> Text {
 
   """
     \{"roll": [{roll.join(", ")}], "present": [{present.join(", ")}], "proxies": [{proxies.join(", ")}],
-    "motions": [\{"title": {json.quote(motion.title)}, "kind": "{motion.kind}", "ballots": [{ballots.join(", ")}]}],
+    "motions": [\{"title": {json.quote(motion.title)}, "kind": "{motion.kind}",
+    "casting_vote": {casting_vote}, "ballots": [{ballots.join(", ")}]}],
     {orders[1..].utf8_lossy()}
     """
 }

@@ -160,11 +160,11 @@ fn read_marks(
   column: Size,
   edit mistakes: List<Mistake>,
 ) -> List<Mark> {
-  var marks = List<Mark>()
+  var marks = List<Mark>(), casting_row: Size? = none
   for at, member in members {
     cell = member.cells[column]
     mark = Mark.read(cell) else {
-      problem = "\"{cell}\" isn't a mark. Write yes, no, abstain or present, with or without \"by proxy\", or absent"
+      problem = "\"{cell}\" isn't a mark. Write yes, no, abstain or present, with or without \"by proxy\", or absent. For a casting vote, write casting yes or casting no"
       mistakes.push(Mistake { row: member.row, column, problem })
       continue
     }
@@ -172,6 +172,15 @@ fn read_marks(
     if mark is :by_proxy(_) and is_blank_cell(holders[at]) {
       problem = "\"{cell}\" needs a holder, but the member has none under Proxy"
       mistakes.push(Mistake { row: member.row, column, problem })
+    }
+
+    if mark is :casting(_) {
+      if casting_row is some(first) {
+        problem = "the motion already has a casting vote, in {cell_name(first, column)}"
+        mistakes.push(Mistake { row: member.row, column, problem })
+      } else {
+        casting_row = member.row
+      }
     }
 
     marks.push(mark)

@@ -56,8 +56,7 @@ test "a column with no heading has to be empty" {
 }
 
 test "every mistake in the marks is listed, row by row" {
-  advice =
-    "isn't a mark. Write yes, no, abstain or present, with or without \"by proxy\", or absent"
+  advice = "isn't a mark. Write yes, no, abstain or present, with or without \"by proxy\", or absent. For a casting vote, write casting yes or casting no"
   expect refusal([
     "Name,Region,Proxy,A (ordinary),B (ordinary)",
     "Ann,North,,yes,\"y\nE9: x\"",
@@ -69,6 +68,22 @@ test "every mistake in the marks is listed, row by row" {
     D4: "present by proxy" needs a holder, but the member has none under Proxy
     E4: "nay" {advice}
     D5: "absent by proxy" {advice}
+    """
+}
+
+test "each casting mark after a column's first is a mistake, listed with the others" {
+  expect refusal([
+    "Name,Region,A (ordinary),B (ordinary)",
+    "Ann,North,yes,casting yes",
+    "",
+    "Bo,North,casting no,casting yes",
+    "Cy,North,no by proxy,no",
+    "Di,North,casting yes,CASTING NO",
+  ]) == """
+    D4: the motion already has a casting vote, in D2
+    C5: "no by proxy" needs a holder, but the member has none under Proxy
+    C6: the motion already has a casting vote, in C4
+    D6: the motion already has a casting vote, in D2
     """
 }
 
