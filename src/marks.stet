@@ -1,7 +1,7 @@
 // Reads the marks in a motion's column, and rules on the papers that they stand for.
 import ./attendance { Proxy }
 import ./ballots { Ballot }
-import ./casting { CastingVote, Side }
+import ./casting { CastingVote, Side, before_casting }
 import ./counts { Requirements }
 import ./names { name_key }
 import ./rolls { Roll }
@@ -34,14 +34,15 @@ pub fn Mark.read(cell: Str) -> Mark? {
   }
 }
 
-// Whether a member's seat is what their mark says, unless their proxy was set aside.
+// Whether a member's seat is what their mark says, before any casting vote, unless their proxy was
+// set aside.
 spec fn follows(seat: Seat, mark: Mark, holder: Str, roll: Roll) -> Bool {
   match mark {
     :blank | :absent => seat.presence == :absent
     :in_person(vote) => seat.presence == :in_person and seat.vote == vote
     :by_proxy(vote) => seat.presence == :absent
       or (seat.presence is :by_proxy(at) and roll.find(holder) == at and seat.vote == vote)
-    :casting(_) => seat.presence == :in_person
+    :casting(_) => seat.presence == :in_person and seat.vote is none
   }
 }
 
@@ -57,7 +58,8 @@ pub fn rule_on_marks(
   claim result.seats.size == marks.size
 
   // `find` returns unless a name is too long to fit in memory.
-  claim every at, seat in result.seats {
+  spec balloted = before_casting(result.seats, result.casting_vote)
+  claim every at, seat in balloted {
     if roll.find(roll.members[at].name) returns _ { follows(seat, marks[at], holders[at], roll) }
   }
 
@@ -77,8 +79,17 @@ pub fn rule_on_marks(
   // Each proxy either stands or is listed as void, and so with each vote.
   claim result.seats.count(seat => seat.presence is :by_proxy(_)) + result.void_proxies.size
     == marks.count(mark => mark is :by_proxy(_))
-  claim result.seats.count(seat => seat.vote is not none) + result.rejected_ballots.size
+  claim balloted.count(seat => seat.vote is not none) + result.rejected_ballots.size
     == marks.count(mark => vote_in(mark) is not none)
+
+  // There's a casting vote just if one is marked, and it's that member's, for that side.
+  claim (result.casting_vote is none) == marks.all(mark => mark is not :casting(_))
+  claim if result.casting_vote is some(outcome) {
+    match outcome {
+      :counted(chair, vote, _) => marks[chair] == :casting(vote)
+      :set_aside(given, _) => is_casting_vote_of(given, roll, marks)
+    }
+  }
 
   rule(roll, requirements, papers_of(roll, marks, holders))
 }
@@ -106,17 +117,26 @@ spec fn is_ballot_of(ballot: Ballot, roll: Roll, marks: [Mark], holders: [Text])
   }
 }
 
+spec fn is_casting_vote_of(given: CastingVote, roll: Roll, marks: [Mark]) -> Bool {
+  at = roll.find(given.chair) else return false
+  marks.get(at) == :casting(given.vote)
+}
+
 fn papers_of(roll: Roll, marks: [Mark], holders: [Text]) -> Papers {
   require marks.size == roll.members.size and holders.size == marks.size
 
   // Each paper comes from its own member's mark.
-  claim every name in result.present { roll.find(name) is some(at) and marks[at] is :in_person(_) }
+  claim every name in result.present {
+    roll.find(name) is some(at) and marks[at] is :in_person(_) | :casting(_)
+  }
+
   claim every proxy in result.proxies { is_proxy_of(proxy, roll, marks, holders) }
   claim every ballot in result.ballots { is_ballot_of(ballot, roll, marks, holders) }
+  claim if result.casting_vote is some(given) { is_casting_vote_of(given, roll, marks) }
 
   // Each mark has its papers.
   claim every at, mark in marks {
-    if mark is :in_person(_) { result.present.has(roll.members[at].name) }
+    if mark is :in_person(_) | :casting(_) { result.present.has(roll.members[at].name) }
   }
 
   claim every at, mark in marks {
@@ -133,6 +153,7 @@ fn papers_of(roll: Roll, marks: [Mark], holders: [Text]) -> Papers {
 
   claim result.proxies.size == marks.count(mark => mark is :by_proxy(_))
   claim result.ballots.size == marks.count(mark => vote_in(mark) is not none)
+  claim (result.casting_vote is none) == marks.all(mark => mark is not :casting(_))
 
   var papers = Papers { present: [], ballots: [] }
   for at, mark in marks {

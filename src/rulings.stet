@@ -3,7 +3,7 @@ import ./attendance {
   Attendance, Proxy, VoidProxy, gave_proxy, is_marked_present, presences_after, voided,
 }
 import ./ballots { Ballot, Poll, RejectedBallot, chose, uncounted }
-import ./casting { CastingOutcome, CastingVote, cast }
+import ./casting { CastingOutcome, CastingVote, before_casting, cast, is_outcome_of }
 import ./counts { Count, Requirements, carries, follows_from_hurdles, has_quorum, is_count_of }
 import ./reversals { Reversal, is_out_of_reach, is_reversal_of, takes_at_least }
 import ./rolls { Roll }
@@ -81,16 +81,42 @@ pub fn rule(roll: Roll, requirements: Requirements, papers: Papers) -> Ruling {
     == papers.proxies.size
   claim result.strangers == papers.present.filter(name => roll.find(name) is none)
 
-  claim every member, seat in result.seats {
+  // Apart from a casting vote that counted, each seat's vote is the one on the member's ballots.
+  spec balloted = before_casting(result.seats, result.casting_vote)
+  claim every member, seat in balloted {
     every vote in Vote.all {
       (seat.vote == vote) == chose(vote, member, seat.presence, roll, papers.ballots)
     }
   }
 
   // Each ballot is either the vote in a seat, or is listed with the reason that it isn't.
-  claim result.rejected_ballots == uncounted(papers.ballots, roll, result.seats)
-  claim result.seats.count(seat => seat.vote is not none) + result.rejected_ballots.size
+  claim result.rejected_ballots == uncounted(papers.ballots, roll, balloted)
+  claim balloted.count(seat => seat.vote is not none) + result.rejected_ballots.size
     == papers.ballots.size
+
+  // A casting vote either counts, or is listed with the first reason that it doesn't.
+  claim if papers.casting_vote is some(given) {
+    result.casting_vote is some(outcome)
+      and is_outcome_of(outcome, given, roll, requirements.quorum, balloted)
+  } else {
+    result.casting_vote is none
+  }
+
+  // One that counts is the chair's vote. It had a quorum, and puts its side ahead by exactly one.
+  claim if result.casting_vote is some(:counted(chair, vote, tied_at)) {
+    tally = result.count.tally
+    result.count.verdict != :without_quorum and match vote {
+      :yes => result.seats[chair].vote == :yes and tally.yes == tied_at + 1 and tally.no == tied_at
+      :no => result.seats[chair].vote == :no and tally.no == tied_at + 1 and tally.yes == tied_at
+    }
+  }
+
+  // Nobody's ballot gives way to a casting vote, not even the chair's.
+  claim every member, seat in result.seats {
+    every vote in Vote.all {
+      if chose(vote, member, seat.presence, roll, papers.ballots) { seat.vote == vote }
+    }
+  }
 
   // The verdict is the one that those seats call for.
   claim (result.count.verdict == :without_quorum)
