@@ -9,7 +9,8 @@ stet add "$library" youth/carry
 
 cat > src/main.stet <<'END'
 import youth/carry {
-  Entry, RegionError, Roll, SheetError, SheetSitting, Sitting, report, report_sheet_motion,
+  CastingVote, Entry, Papers, RegionError, Roll, SheetError, SheetSitting, Sitting, report,
+  report_sheet_motion, rule,
 }
 
 const source: [u8] = embed "sitting.json"
@@ -42,6 +43,17 @@ fn from_sheet(csv: [u8]) -> Text {
     .join("")
 }
 
+fn with_casting_vote(sitting: Sitting, chair: Text) -> Text {
+  present = sitting.roll.members.map(member => member.name)
+  papers = Papers { present, ballots: [], casting_vote: CastingVote { chair, vote: :yes } }
+  ruling = rule(sitting.roll, sitting.motions[0].requirements, papers)
+  match ruling.casting_vote {
+    some(:counted(at, _, _)) => "{ruling.count.verdict.name} by {sitting.roll.members[at].name}"
+    some(:set_aside(given, fault)) => "{given.chair}: {fault.reason}"
+    none => "no casting vote"
+  }
+}
+
 fn main() {
   sitting = Sitting.from_json(source)
   Console.print(report(sitting.roll, sitting.motions[0], has_roll_call: false))
@@ -50,6 +62,8 @@ fn main() {
   Console.print(with_list(entries))
   Console.print(from_sheet(sheet))
   Console.print(from_sheet("Name,Region\nAnn,"))
+  Console.print(with_casting_vote(sitting, "elif"))
+  Console.print(with_casting_vote(sitting, "Zed"))
 }
 END
 cp "$library/examples/sitting.json" "$library/examples/orders.json" "$library/examples/sheet.csv" src
@@ -61,3 +75,5 @@ grep -qx 'FAILED: Two-year terms (constitutional)' out
 grep -qx 'NOT YET PUT: Pizza at every sitting (ordinary)' out
 grep -qx 'refused in row 2' out
 grep -qx 'B2: Ann has no region' out
+grep -qx 'carried by Elif' out
+grep -qx "Zed: the chair isn't on the roll" out

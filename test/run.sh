@@ -47,7 +47,18 @@ test ! -s out
 test "$(wc -l < err)" -eq 12500
 tail -n 1 err | grep -q '^carry: C20001: "nay"'
 
-# With those regions listed, and 200 more that have no members, 151 more have to be won.
+# Half of the regions vote yes and half no. The chair, from a region of their own, breaks both ties.
+awk 'BEGIN {
+  print "Name,Region,Large (federal)"
+  for (i = 0; i < 20000; i++) printf "m%d,r%d,%s\n", i, i % 400, i % 2 ? "yes" : "no"
+  print "Chair,Capital,casting yes"
+}' > tied.csv
+"$PROGRAM" orders.json --sheet tied.csv > out
+expect_line 'CARRIED: Large (federal)'
+expect_line 'Tied at 10000 each. Chair gave the casting vote: yes.'
+expect_line 'It would have failed with 1 vote changed to no'
+
+# With the first sitting's regions listed, and 200 more that have no members, 151 more have to be won.
 awk 'BEGIN {
   printf "{\"regions\": ["
   for (i = 0; i < 600; i++) printf "%s\"R%d\"", i ? "," : "", i
