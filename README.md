@@ -40,7 +40,7 @@ Start from [examples/sitting.json](examples/sitting.json).
 | `roll` | Each member's `name` and `region` |
 | `present` | The names of those who are there in person |
 | `proxies` (optional) | Each proxy's `member` and `holder` |
-| `motions` | Each motion's `title`, `kind` and `ballots`. It may have its own `present` or `proxies`, which replace the sitting's for that motion |
+| `motions` | Each motion's `title`, `kind` and `ballots`. It may have its own `present` or `proxies`, which replace the sitting's for that motion, and a [`casting_vote`](#the-chairs-casting-vote) |
 
 **List the regions.** Without `regions`, the regions are those that the roll names, so a misspelling such as "Nroth" makes a region of its own and can change a verdict. The list prevents that: the file is refused if a member's region isn't on it. Case, spacing and invisible characters don't matter. A listed region with no members counts among the regions, and gives no support.
 
@@ -63,6 +63,34 @@ A share is written `"more than 1/2"` or `"at least 2/3"`, and unanimity is `"at 
 | `membership` | Everybody on the roll |
 
 [NOTES.md](NOTES.md) has the finer points, such as which of two proxies stands.
+
+## The chair's casting vote
+
+To record that the chair broke a tie, add this to the motion, or mark the chair `casting yes` or `casting no` in a sheet:
+
+    "casting_vote": {"chair": "Amara", "vote": "yes"}
+
+The name matches as members' names do. A vote other than `yes` or `no` gets the file refused.
+
+A casting vote that's in order counts as one more yes or no, in the chair's region, and every part of the report includes it. A line after the tally shows it:
+
+    CARRIED: Free buses (ordinary)
+    4 yes, 3 no, 0 abstained, 0 not voting, 1 absent
+    Tied at 3 each. Amara gave the casting vote: yes.
+
+The usual tests then decide, so a motion that needs two thirds may still fail. The votes that would reverse the result are worked out from the votes as counted, without asking again whether there's a tie.
+
+Otherwise it's listed last under "Set aside", as `casting vote of Amara (yes)`, with the first of these reasons that fits:
+
+| Reason | When |
+|-|-|
+| `the chair isn't on the roll` | The name matches no member's |
+| `the chair isn't present in person` | They're absent, or only represented by a proxy |
+| `the motion has no quorum` | The quorum is missed |
+| `the vote wasn't tied` | Without it, the yes and no votes that are counted differ. None each is a tie |
+| `the chair has already voted` | Their own ballot is counted, even if it's an abstention |
+
+**A casting vote is the chair's one vote,** since no member has two. So a chair who may need to break a tie casts no ballot of their own. They may still vote for others as a proxy's holder.
 
 ## The clerk's spreadsheet
 
@@ -98,6 +126,7 @@ A row with nothing outside your own columns is skipped, and so is an empty colum
 | `yes`, `no`, `abstain` | Was there in person, and voted so |
 | `present` | Was there in person, and didn't vote |
 | One of those four, then `by proxy` | Wasn't there, but gave their holder a proxy. The holder cast that vote or, for `present`, none |
+| `casting yes`, `casting no` | Was there in person, as chair, and gave that [casting vote](#the-chairs-casting-vote) |
 | `absent`, or nothing | Was neither there nor represented |
 
 Case, spacing and invisible characters don't matter in a mark, or in the headings `Name`, `Region` and `Proxy`.
@@ -112,6 +141,7 @@ These mistakes exit with 1, and no report is printed:
 - Any other heading or mark, a missing `Region` column, or `Name`, `Region` or `Proxy` twice.
 - Anything in a column that has no heading.
 - `by proxy` for a member with no holder.
+- Any casting vote after the first in a column.
 - A blank name or region, a member who is there twice, a region that isn't among the JSON's `regions`, or a blank or a repeat in that list.
 - Broken quoting, or a member's row with more or fewer cells than the headings.
 - Text that isn't UTF-8.
@@ -119,7 +149,7 @@ These mistakes exit with 1, and no report is printed:
 
 A message names any cell or row at fault as your spreadsheet does. If the mistakes are all in marks, every one is listed, row by row:
 
-    carry: E2: "yse" isn't a mark. Write yes, no, abstain or present, with or without "by proxy", or absent
+    carry: E2: "yse" isn't a mark. Write yes, no, abstain or present, with or without "by proxy", or absent. For a casting vote, write casting yes or casting no
     carry: F9: "no by proxy" needs a holder, but the member has none under Proxy
 
 ## The library
@@ -127,6 +157,8 @@ A message names any cell or row at fault as your spreadsheet does. If the mistak
 Add it to a Stet project with `stet add DIR youth/carry`, where DIR is this folder and the scope is your choice, and then write `import youth/carry`. [carry.stet](carry.stet) lists what you get.
 
 `rule(roll, requirements, papers)` returns a `Ruling`, with the verdict, the arithmetic, each member's vote and the reversal as plain data. [examples/demo.stet](examples/demo.stet) is a whole program that calls it. `Sitting.from_json` reads the file above, and `report` writes a ruling as text.
+
+To give a casting vote, put `casting_vote: CastingVote { chair: "Amara", vote: :yes }` in the `Papers`. The ruling's `casting_vote` is then `:counted(chair, vote, tied_at)`, where `chair` is a position on the roll, or `:set_aside(casting_vote, fault)`. One that counted is also in the chair's seat and in the count.
 
 Build the roll with `Roll.with_regions(entries, regions)`, which refuses what the file would. It and `Sitting.from_json` fail with a `RegionError` for a blank or a repeat in the list, or a member whose region isn't listed. `Roll.new(entries)` takes no list, so there a misspelling makes a region.
 
@@ -152,7 +184,8 @@ With 4,000 regions it has taken about 100 seconds.
 
 **Proved,** for every ruling that `rule` returns, even if some regions have no members:
 - Each member is counted exactly once, and so has one vote at most.
-- A member's vote is the one on their ballots, if those agree. Only ballots from the member, when present, or from the holder of their valid proxy are looked at.
+- A member's vote is the one on their ballots, if those agree. Only ballots from the member, when present, or from the holder of their valid proxy are looked at. The only other vote that a member can have is a casting vote, and no ballot gives way to that.
+- A casting vote counts exactly when the chair is on the roll, is present in person and has no ballot counted, and the vote is tied and has its quorum. It's then the chair's vote, and puts its side ahead by one. Any other is listed as set aside, with the first reason that fits, and changes no vote.
 - A proxy stands only if the member named that holder and isn't present, the holder is present in person, and the limits on number and region are kept. A proxy like that leaves its member unrepresented only if the holder is at the limit. Of two that clash, the first usable one stands.
 - Every ballot is either counted or set aside, and every proxy either stands or is listed as void, with the right reason. Every name in the attendance that isn't on the roll is listed.
 - The verdict is "without quorum" exactly when the quorum is missed, however the votes went.
@@ -161,13 +194,14 @@ With 4,000 regions it has taken about 100 seconds.
 - The arithmetic is right. For the quorum, the majority, each region and the number of regions, the count and the base are the true ones, and the number needed is the least that would do. The verdict follows from those figures.
 - A region with no members has a count of zeros and needs 1, however anybody votes.
 - A reversal names each member once, and only members who were present or represented and didn't already vote that way. Its recount is the count of the votes with just those changes.
-- No fewer changes would reverse the verdict, with any number of regions. That covers every change by those present or represented: to yes, to no, to abstaining or to not voting.
+- No fewer changes to the votes as counted would reverse the verdict, with any number of regions. That covers every change by those present or represented: to yes, to no, to abstaining or to not voting.
 - A ruling has no reversal only if the motion wouldn't carry however those present or represented voted.
 
 **Proved,** for a sheet's motion, once its marks and holders have been read from their cells:
-- A member marked as there in person is counted so, with the vote in their mark. One marked `absent`, or not at all, is absent.
+- A member marked `yes`, `no`, `abstain` or `present` is counted as there in person, with the vote in their mark. One marked `absent`, or not at all, is absent.
 - A member marked `by proxy` is either represented by their own holder, with the vote in their mark, or is absent. If the holder is there in person, and from the same region where that's required, the member is absent only if the holder is at the limit.
-- The votes counted and the ballots set aside add up to the votes in the marks. The proxies that stand and those listed as void add up to the `by proxy` marks.
+- A member with a casting mark is there in person, and has no other vote. The ruling has a casting vote, counted or set aside, exactly when one is marked, and it's that member's, for that side.
+- Casting votes apart, the votes counted and the ballots set aside add up to the votes in the marks. The proxies that stand and those listed as void add up to the `by proxy` marks.
 
 **Checked on every call:** that the search found a reversal where one is possible, and that its recount gives the opposite verdict. If not, the call panics and gives no ruling.
 
@@ -175,8 +209,8 @@ With 4,000 regions it has taken about 100 seconds.
 - That a ruling is always returned, and so that those checks never fail. Reversals are tried on some 80,000 generated parliaments, with members in up to 60 regions, and some with empty regions too. Those with members in up to eight are also compared with an exhaustive search.
 - Which of several equally small reversals is shown.
 - Which spellings count as one name, or as blank. The proofs take that from `names.name_key`, so two spellings that it tells apart are two members or two regions to them.
-- Reading the file, including its shares, its list of regions and which lists apply to each motion. Which mistake a refusal names, and its wording.
+- Reading the file, including its shares, its casting votes, its list of regions and which lists apply to each motion. Which mistake a refusal names, and its wording.
 - Reading a sheet: its CSV and headings, what each mark's words mean, which member and motion each cell belongs to, which motions aren't yet put, and what's refused and at which cell.
 - That a sheet's motion gets the same report as it does from JSON, with its proxies in the order of the rows. Generated sittings are written both ways, and their reports compared.
 - That no cell can forge a line of a report or a message.
-- The report and the command. The proofs stop at the `Ruling`, so printing each figure in its place is only tested. So is the rule that no title, kind or name can forge a line, which is tried with every Unicode character.
+- The report and the command. The proofs stop at the `Ruling`, so printing each figure in its place, and each casting vote, is only tested. So is the rule that no title, kind or name can forge a line, which is tried with every Unicode character.
