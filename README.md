@@ -80,7 +80,7 @@ A casting vote that's in order counts as one more yes or no, in the chair's regi
 
 The usual tests then decide, so a motion that needs two thirds may still fail. The votes that would reverse the result are worked out from the votes as counted, without asking again whether there's a tie.
 
-Otherwise it's listed last under "Set aside", as `casting vote of Amara (yes)`, with the first of these reasons that fits:
+A casting vote that isn't in order is listed last under "Set aside", as `casting vote of Amara (yes)`, with the first of these reasons that fits:
 
 | Reason | When |
 |-|-|
