@@ -179,23 +179,25 @@ With 4,000 regions it has taken about 100 seconds.
 
 **Proved,** for every roll that's built:
 - Each member is in the region that their entry names. No member or region is there twice.
-- With a list, the regions are exactly those listed, in its order and spelling. Without one, no region is without members.
-- A roll is refused exactly when it has a blank name or region or a repeated name, or its list has a blank or a repeat or lacks a member's region.
+- With a list of regions, the regions are exactly those listed, in its order and spelling. Without one, every region has members.
+- A roll is refused exactly when a name or a region is blank, a member is there twice, or the list of regions repeats one or lacks a member's.
 
 **Proved,** for every ruling that `rule` returns, even if some regions have no members:
 - Each member is counted exactly once, and so has one vote at most.
-- A member's vote is the one on their ballots, if those agree. Only ballots from the member, when present, or from the holder of their valid proxy are looked at. The only other vote that a member can have is a casting vote, and no ballot gives way to that.
+- A member's vote is the one on their ballots, and none counts if those disagree. Only ballots from the member, when present, or from the holder of their valid proxy are looked at. The only other vote that a member can have is a casting vote, which never replaces a ballot that's counted.
 - A casting vote counts exactly when the chair is on the roll, is present in person and has no ballot counted, and the vote is tied and has its quorum. It's then the chair's vote, and puts its side ahead by one. Any other is listed as set aside, with the first reason that fits, and changes no vote.
-- A proxy stands only if the member named that holder and isn't present, the holder is present in person, and the limits on number and region are kept. A proxy like that leaves its member unrepresented only if the holder is at the limit. Of two that clash, the first usable one stands.
+- A proxy stands only if the member named that holder and isn't present, the holder is present in person, and the limits on number and region are kept. Proxies are taken in the order of their list, and each that meets those conditions stands, unless the member already has one that does.
 - Every ballot is either counted or set aside, and every proxy either stands or is listed as void, with the right reason. Every name in the attendance that isn't on the roll is listed.
 - The verdict is "without quorum" exactly when the quorum is missed, however the votes went.
 - Otherwise the motion carries exactly when it has its majority and enough regions. Each is compared as an exact fraction of the base that the standing orders name.
-- Nothing carries without a yes. If a tie wouldn't reach the share, nothing carries unless yes outnumbers no.
+- Nothing carries without a yes. Where the majority's share is more than half, nothing carries unless yes outnumbers no, counting any casting vote.
 - The arithmetic is right. For the quorum, the majority, each region and the number of regions, the count and the base are the true ones, and the number needed is the least that would do. The verdict follows from those figures.
-- A region with no members has a count of zeros and needs 1, however anybody votes.
-- A reversal names each member once, and only members who were present or represented and didn't already vote that way. Its recount is the count of the votes with just those changes.
+- A region with no members never gives its support. It has no votes, and needs 1.
+- A reversal, the list of vote changes that would reverse the verdict, names each member once. It names only members who were present or represented and didn't already vote that way. Its recount is the count of the votes with just those changes.
 - No fewer changes to the votes as counted would reverse the verdict, with any number of regions. That covers every change by those present or represented: to yes, to no, to abstaining or to not voting.
 - A ruling has no reversal only if the motion wouldn't carry however those present or represented voted.
+
+What's proved of a reversal doesn't ask again whether there's a tie. So if a motion has a casting vote, even one that was set aside, running it again with changed ballots may give another result than the reversal says.
 
 **Proved,** for a sheet's motion, once its marks and holders have been read from their cells:
 - A member marked `yes`, `no`, `abstain` or `present` is counted as there in person, with the vote in their mark. One marked `absent`, or not at all, is absent.
@@ -208,9 +210,9 @@ With 4,000 regions it has taken about 100 seconds.
 **Only tested:**
 - That a ruling is always returned, and so that those checks never fail. Reversals are tried on some 80,000 generated parliaments, with members in up to 60 regions, and some with empty regions too. Those with members in up to eight are also compared with an exhaustive search.
 - Which of several equally small reversals is shown.
-- Which spellings count as one name, or as blank. The proofs take that from `names.name_key`, so two spellings that it tells apart are two members or two regions to them.
-- Reading the file, including its shares, its casting votes, its list of regions and which lists apply to each motion. Which mistake a refusal names, and its wording.
-- Reading a sheet: its CSV and headings, what each mark's words mean, which member and motion each cell belongs to, which motions aren't yet put, and what's refused and at which cell.
+- Which spellings count as one name, or as blank. To the proofs, two spellings that don't match, such as O'Neil with a straight and with a curly apostrophe, are two members or two regions.
+- Reading the file, including its shares, its casting votes, its list of regions, and which requirements, attendance and proxies apply to each motion. Which mistake a refusal names, and its wording.
+- Reading a sheet: its CSV and headings, what each mark's words mean, which member and motion each cell belongs to, which requirements apply to each motion, which motions aren't yet put, and what's refused and at which cell.
 - That a sheet's motion gets the same report as it does from JSON, with its proxies in the order of the rows. Generated sittings are written both ways, and their reports compared.
 - That no cell can forge a line of a report or a message.
 - The report and the command. The proofs stop at the `Ruling`, so printing each figure in its place, and each casting vote, is only tested. So is the rule that no title, kind or name can forge a line, which is tried with every Unicode character.
