@@ -1,10 +1,10 @@
 # Notes
 
 ## Open questions about the spec
-- **May a chair who has already voted give a casting vote too?** The ticket for casting votes would count both, but the spec gives each member at most one vote (rule 1). So the ballot stands, and a casting vote that would otherwise have counted is set aside, because `the chair has already voted`. An abstention is a vote here, as it is everywhere else. If your chair is meant to have a second vote, the spec and rule 1 have to change.
+None.
 
 ## Rules that must always hold
-1. Nobody votes twice: each member contributes at most one vote, in person or by proxy. A casting vote is the chair's one vote.
+1. Nobody votes twice: each member contributes at most one vote, in person or by proxy. A casting vote is the chair's one vote, so a chair who has voted, even to abstain, has none.
 2. My vote is counted as I cast it, and nobody casts it but me or the proxy that I named.
 3. No motion carries without a quorum, even when support is unanimous.
 4. Majorities are compared as exact fractions, with abstentions treated as the standing orders direct.
