@@ -1,4 +1,5 @@
-// Short ways to write seats and requirements in tests.
+// Short ways to write seats, requirements and names in tests.
+import random
 import ./counts { Majority, Quorum, RegionalSupport, Requirements }
 import ./rolls { Entry, Roll }
 import ./seats { Base, Seat }
@@ -49,4 +50,25 @@ pub fn small_roll() -> Roll {
   north = ["Ann", "Bo", "Cy"].map(name => Entry { name, region: "North" })
   south = ["Di", "Ed"].map(name => Entry { name, region: "South" })
   Roll.new(north + south) catch _ { panic("the roll is valid") }
+}
+
+// Each row has the ways to type what a reader takes for one character, and no two rows are alike.
+pub table Glyph | spellings: Str {
+  apostrophe    | "' \u{2018} \u{2019} \u{2bc}"
+  backtick      | "`"
+  alpha         | "α Α ά Ά α\u{301} \u{1f71} ὰ ᾶ Ἀ ἅ α\u{200b}\u{301}"
+  iota          | "ι Ι ί ϊ Ϊ ΐ Ι\u{308}\u{301} ι\u{344}"
+  sigma         | "σ ς Σ"
+  latin_a       | "a A"
+  latin_a_acute | "á Á a\u{301}"
+  latin_i       | "i I ı İ"
+  latin_i_dots  | "ï Ï i\u{308}"
+  cyrillic_ie   | "е Е"
+  cyrillic_io   | "ё Ё е\u{308}"
+}
+
+pub fn any_spelling(edit rng: random.Rng, name: [Glyph]) -> Text {
+  name
+    .map(glyph => "{rng.choice(glyph.spellings.words().list()) else panic("it has a spelling")}")
+    .join("")
 }

@@ -1,3 +1,6 @@
+import random
+import ./fixtures { Glyph, any_spelling }
+
 fn roll_of(lines: [(Str, Str)]) -> Roll {
   Roll.new(lines.map(((name, region)) => Entry { name, region }))
 }
@@ -163,4 +166,48 @@ test "every letter matches its other case, with or without an accent" {
   // Turkish and Azerbaijani pair these differently.
   check_spellings("Ai{accent}a", "Aİ{accent}A", are_same: true)
   check_spellings("Aı{accent}a", "AI{accent}A", are_same: true)
+}
+
+test "two spellings are one name exactly when a reader takes them for one" (
+  before: List<Glyph>,
+  after: List<Glyph>,
+  seed: u64,
+) {
+  var rng = random.new(seed)
+  for one in Glyph.all {
+    for other in Glyph.all {
+      first = any_spelling(edit rng, before + [one] + after)
+      second = any_spelling(edit rng, before + [other] + after)
+      check_spellings(first, second, are_same: one == other)
+    }
+  }
+}
+
+test "just four characters are an apostrophe" {
+  roll = roll_of([("O'Neil", "North")])
+  expect chars_where(char => unicode.is_printable(char) and roll.find("O{char}Neil") == 0)
+    == ['\'', '\u{2bc}', '\u{2018}', '\u{2019}']
+  check_spellings("O'Neil", each("ONeil", "O Neil", "O''Neil"), are_same: false)
+
+  // This one letter is an apostrophe and an N in capitals.
+  check_spellings("\u{149}", "’N", are_same: true)
+}
+
+test "an accent is ignored on every Greek letter, and on nothing else in a Greek name" {
+  set_time_limit(120s)
+  accent = each('\u{301}', '\u{308}')
+  for char in chars_where(
+    char => unicode.is_letter(char) or unicode.is_punctuation_or_symbol(char)
+  ) {
+    if unicode.is_default_ignorable(char) { continue }
+
+    // The micro sign's capital is a Greek mu.
+    is_greek = char == '\u{b5}' or (unicode.is_letter(char) and unicode.script(char) == :greek)
+    expect (char, name_key("α{char}{accent}") == name_key("α{char}")) == (char, is_greek)
+  }
+}
+
+test "an iota subscript is a letter, and not an accent" {
+  check_spellings("Θρᾴκη", "ΘΡΑΙΚΗ", are_same: true)
+  check_spellings("Θρᾴκη", "Θράκη", are_same: false)
 }

@@ -1,5 +1,7 @@
+import random
 import ./attendance { ProxyRules }
-import ./fixtures { majority, needing, small_roll, with_regions }
+import ./fixtures { Glyph, any_spelling, majority, needing, small_roll, with_regions }
+import ./rolls { Entry }
 import ./seats { Tally }
 
 fn papers() -> Papers {
@@ -96,4 +98,39 @@ test "a chair whose ballot is counted gets no second vote" {
   expect ruling.count.verdict == :failed and ruling.seats[0].vote == own
   expect Ruling { ..ruling, casting_vote: none }
     == rule(small_roll(), allowing_proxies(), Papers { ..tied, casting_vote: none })
+}
+
+test "a name counts however it's spelled, in each place that it's typed" (
+  surname: List<Glyph>,
+  seed: u64,
+) {
+  var rng = random.new(seed), names = Glyph.all.map(initial => List.filled(1, initial) + surname)
+  rng.shuffle(edit names)
+  [chair, giver, voter, region, ..] = names else panic("there are enough names")
+  entries = [chair, giver, voter].map(name => Entry {
+    name: any_spelling(edit rng, name),
+    region: any_spelling(edit rng, region),
+  })
+
+  roll = Roll.with_regions(entries, [any_spelling(edit rng, region)])
+  typed = Papers {
+    present: [any_spelling(edit rng, chair), any_spelling(edit rng, voter)],
+    proxies: [
+      Proxy { member: any_spelling(edit rng, giver), holder: any_spelling(edit rng, chair) },
+    ],
+    ballots: [
+      Ballot {
+        member: any_spelling(edit rng, giver),
+        vote: :yes,
+        cast_by: any_spelling(edit rng, chair),
+      },
+      Ballot { member: any_spelling(edit rng, voter), vote: :no },
+      Ballot { member: any_spelling(edit rng, voter), vote: :no },
+    ],
+    casting_vote: CastingVote { chair: any_spelling(edit rng, chair), vote: :yes },
+  }
+
+  ruling = rule(roll, allowing_proxies(), typed)
+  expect ruling.seats.map(seat => seat.stance()) == [:yes, :yes, :no]
+  expect ruling.rejected_ballots.map(rejected => rejected.fault) == [:repeated]
 }
