@@ -18,6 +18,7 @@ None.
 12. A sheet's motion that has been put gets exactly the report that the same roll, attendance, proxies, ballots and casting vote get as JSON.
 13. Every mark in a sheet is read for its own row's member and its own column's motion, or the sheet is refused. None is guessed at, or dropped unseen.
 14. A casting vote counts only on a tie, at a vote that has its quorum.
+15. Spellings that match are one member with one vote, or one region, wherever they're typed.
 
 ## Other rules
 - A member who abstains counts toward the quorum, which is about who is there and not how they vote. So no change of votes reverses "without quorum", and that ruling says how many more members were needed.
@@ -27,7 +28,8 @@ None.
 - A casting vote that's set aside has the chair's name as it was typed, as a ballot does.
 - A share is never met by nobody. A motion or a region where everybody abstains fails, though 0 is "at least 2/3" of 0.
 - A share of 0, or one that can't be reached, such as "more than 1/1", is refused. A fixed number that's larger than the roll or the number of regions is accepted, and is never met.
-- Members' names and regions match whatever their case, the kind or number of spaces around or between their words, any invisible characters in them, or how an accent was typed. So that Turkish capitals match, i, ı, I and İ are one letter. A name with nothing to see is blank. Kinds of motion have to match exactly.
+- So that Turkish capitals match, i, ı, I and İ are one letter in a name or a region. A name with nothing to see is blank. Kinds of motion have to match exactly.
+- Any mark above or below a Greek letter is ignored as an accent is, including a breathing. The exception is the iota subscript, which is the letter ι, as it is in capitals. An accent that's typed beside a letter as a character of its own, such as U+0384, still counts.
 - If a sitting lists its `regions`, they are exactly those, in the list's order and spelled as it has them, without spaces around them. An empty list is still a list, but `null` is no list. Without one, they are those that the roll names.
 - A list of regions with a blank name or a repeat is refused, before the roll is looked at. So is a member whose region isn't listed, even if no motion has a regional test. Of several mistakes in the list or the roll, the first is named.
 - A region with nobody present, or with no members, counts among the regions and gives no support. No change of votes can win it.

@@ -42,7 +42,7 @@ Start from [examples/sitting.json](examples/sitting.json).
 | `proxies` (optional) | Each proxy's `member` and `holder` |
 | `motions` | Each motion's `title`, `kind` and `ballots`. It may have its own `present` or `proxies`, which replace the sitting's for that motion, and a [`casting_vote`](#the-chairs-casting-vote) |
 
-**List the regions.** Without `regions`, the regions are those that the roll names, so a misspelling such as "Nroth" makes a region of its own and can change a verdict. The list prevents that: the file is refused if a member's region isn't on it. Case, spacing and invisible characters don't matter. A listed region with no members counts among the regions, and gives no support.
+**List the regions.** Without `regions`, the regions are those that the roll names, so a misspelling such as "Nroth" makes a region of its own and can change a verdict. The list prevents that: the file is refused if a member's region isn't on it. Regions [match as names do](#which-spellings-match). A listed region with no members counts among the regions, and gives no support.
 
 A ballot has a `member` and a `vote`, which is `yes`, `no` or `abstain`. A proxy's ballot also names the holder, in `cast_by`.
 
@@ -63,6 +63,15 @@ A share is written `"more than 1/2"` or `"at least 2/3"`, and unanimity is `"at 
 | `membership` | Everybody on the roll |
 
 [NOTES.md](NOTES.md) has the finer points, such as which of two proxies stands.
+
+## Which spellings match
+
+Spellings that match are one member, or one region, wherever they're typed. These don't matter:
+- Case, the spaces around and between words, invisible characters, and whether an accent was typed with its letter or after it.
+- Which of four apostrophes is used: `'` (U+0027), `‘` (U+2018), `’` (U+2019) or `ʼ` (U+02BC).
+- Accents on Greek letters, including the diaeresis, so `Γιώργος` is `ΓΙΩΡΓΟΣ`.
+
+**Any other difference makes another name.** `Chloe` isn't `Chloé`, and `ONeil` isn't `O'Neil`. Nor do other characters match by looking alike, such as `´` for an apostrophe, or a Latin `A` for a Greek `Α`.
 
 ## The chair's casting vote
 
@@ -210,7 +219,7 @@ What's proved of a reversal doesn't ask again whether there's a tie. So if a mot
 **Only tested:**
 - That a ruling is always returned, and so that those checks never fail. Reversals are tried on some 80,000 generated parliaments, with members in up to 60 regions, and some with empty regions too. Those with members in up to eight are also compared with an exhaustive search.
 - Which of several equally small reversals is shown.
-- Which spellings count as one name, or as blank. To the proofs, two spellings that don't match, such as O'Neil with a straight and with a curly apostrophe, are two members or two regions.
+- Which spellings count as one name, or as blank. To the proofs, two spellings that don't match, such as Chloe and Chloé, are two members or two regions.
 - Reading the file, including its shares, its casting votes, its list of regions, and which requirements, attendance and proxies apply to each motion. Which mistake a refusal names, and its wording.
 - Reading a sheet: its CSV and headings, what each mark's words mean, which member and motion each cell belongs to, which requirements apply to each motion, which motions aren't yet put, and what's refused and at which cell.
 - That a sheet's motion gets the same report as it does from JSON, with its proxies in the order of the rows. Generated sittings are written both ways, and their reports compared.

@@ -62,10 +62,10 @@ test "listed regions keep the list's order and spelling, even if they have no me
 }
 
 test "the first member whose region isn't listed is named, with the region as it was typed" {
-  lines = [("Ann", "Côte d'Or"), (" Bartholomew", " Côte d’Or"), ("Cy", "Jrua"), ("Di", "")]
+  lines = [("Ann", "Côte d'Or"), (" Bartholomew", " Cote d’Or"), ("Cy", "Jrua"), ("Di", "")]
   expect listed_roll(["Côte d'Or", "Jura"], lines) fails RegionError.not_listed(
     "Bartholomew",
-    " Côte d’Or",
+    " Cote d’Or",
   )
 }
 
@@ -138,14 +138,33 @@ test "any gap between two words is as good as a space, but isn't the same as no 
   }
 }
 
-test "one more character that can be seen makes another name" (
+// The iota subscript is a letter in capitals.
+fn is_accent(char: Char) -> Bool {
+  unicode.category(char) == :nonspacing_mark and char != '\u{345}'
+}
+
+// The capitals of the micro sign and the iota subscript are Greek letters.
+fn is_greek(char: Char) -> Bool {
+  char is '\u{b5}' | '\u{345}' or (unicode.is_letter(char) and unicode.script(char) == :greek)
+}
+
+fn is_greek_accent(char: Char, before: Str) -> Bool {
+  if not is_accent(char) { return false }
+  visible = before.chars.filter(other => not unicode.is_default_ignorable(other))
+  chars = unicode.nfd((visible + [char]).map(other => "{other}").join("")).char_list()
+  at = chars.find_last_where(is_accent) else panic("there's an accent")
+  chars[..at].last_where(other => not is_accent(other)) is some(base) and is_greek(base)
+}
+
+test "one more character that can be seen makes another name, unless it's a Greek accent" (
   before: Text,
   char: Char,
   after: Text,
 ) {
   if char.is_space() or unicode.is_default_ignorable(char) { return }
   if char == '\u{307}' { return }  // On an i, this is the dot of İ.
-  check_spellings("A{before}{after}", "A{before}{char}{after}", are_same: false)
+  are_same = is_greek_accent(char, before)
+  check_spellings("A{before}{after}", "A{before}{char}{after}", are_same)
 }
 
 test "a Turkish name is the same in capitals" {
@@ -200,10 +219,7 @@ test "an accent is ignored on every Greek letter, and on nothing else in a Greek
     char => unicode.is_letter(char) or unicode.is_punctuation_or_symbol(char)
   ) {
     if unicode.is_default_ignorable(char) { continue }
-
-    // The micro sign's capital is a Greek mu.
-    is_greek = char == '\u{b5}' or (unicode.is_letter(char) and unicode.script(char) == :greek)
-    expect (char, name_key("α{char}{accent}") == name_key("α{char}")) == (char, is_greek)
+    expect (char, name_key("α{char}{accent}") == name_key("α{char}")) == (char, is_greek(char))
   }
 }
 
