@@ -949,3 +949,36 @@ test "another apostrophe, or Greek capitals, don't give a member a second vote" 
     }
   })
 }
+
+test "a ballot with a blank cast_by is the member's own" with scenarios {
+  fields = [
+    `"roll": [{"name": "Ann", "region": "North"}, {"name": "Ben", "region": "North"},`,
+    `  {"name": "Cy", "region": "North"}, {"name": "Di", "region": "North"}],`,
+    `"present": ["Ann", "Ben", "Cy"], "proxies": [{"member": "Di", "holder": "Ann"}],`,
+    `"motions": [{"title": "Buses", "kind": "ordinary", "ballots": [`,
+    `  {"member": "Ann", "vote": "yes", "cast_by": ""},`,
+    `  {"member": "Ben", "vote": "yes", "cast_by": " \u200b"},`,
+    `  {"member": "Cy", "vote": "no", "cast_by": null},`,
+    `  {"member": "Di", "vote": "no", "cast_by": ""}]}]`,
+  ].join("\n")
+  with_tool(() => {
+    result = run_command("--brief", input: "\{{orders_for_ties}, {fields}}")
+    expect result.exit_code == 0
+    expect result.stdout == """
+      CARRIED: Buses (ordinary)
+      2 yes, 1 no, 0 abstained, 1 not voting, 0 absent
+
+      Test      Rule                                            Share             Needed  Had
+      Quorum    more than 1/2 of members in person or by proxy  1/2 of 4 = 2           3    4  met
+      Majority  more than 1/2 of yes and no votes               1/2 of 3 = 1 1/2       2    2  met
+
+      It would have failed with 1 vote changed to no, and no fewer. For example:
+        Ann  North  yes
+      That would make it 1 yes to 2 no: majority short by 1 (had 1, needed 2).
+
+      Set aside:
+        ballot of Di (no)  the member isn't present in person
+
+      """
+  })
+}
