@@ -1,5 +1,6 @@
 // Validates ballots, and gives each member at most one vote.
 import json { Json }
+import ./names { name_key }
 import ./rolls { Roll }
 import ./seats { Presence, Seat, Vote }
 
@@ -19,9 +20,18 @@ pub data RejectedBallot { ballot: Ballot, fault: BallotFault }
 // Each ballot is either the vote in a seat, or rejected.
 pub data Poll { seats: List<Seat>, rejected: List<RejectedBallot> }
 
+// The ballot that was meant, since a `cast_by` with nothing to see names nobody.
+spec fn as_meant(ballot: Ballot) -> Ballot {
+  if ballot.cast_by is some(name) and name_key(name).is_empty() {
+    Ballot { ..ballot, cast_by: none }
+  } else {
+    ballot
+  }
+}
+
 // Whether this ballot is for the member's vote, and came from the one person who may cast it.
 pub spec fn speaks_for(ballot: Ballot, member: Int, presence: Presence, roll: Roll) -> Bool {
-  caster = if ballot.cast_by is some(name) { roll.find(name) } else { roll.find(ballot.member) }
+  caster = if as_meant(ballot).cast_by is some(name) { roll.find(name) } else { roll.find(ballot.member) }
   roll.find(ballot.member) is some(owner) and owner == member and match presence {
     :in_person => caster == owner
     :by_proxy(holder) => caster == holder
@@ -50,7 +60,7 @@ spec fn fault_of(ballot: Ballot, earlier: [Ballot], roll: Roll, seats: [Seat]) -
   member = roll.find(ballot.member) else return :unknown_member
   seat = seats.get(member) else return :unknown_member
   if not speaks_for(ballot, member, seat.presence, roll) {
-    is_own = if ballot.cast_by is some(name) { roll.find(name) == member } else { true }
+    is_own = if as_meant(ballot).cast_by is some(name) { roll.find(name) == member } else { true }
     return if is_own { :not_present } else { :no_proxy }
   }
 
@@ -67,7 +77,7 @@ pub spec fn uncounted(ballots: [Ballot], roll: Roll, seats: [Seat]) -> [Rejected
   ballot = ballots.last() else return []
   earlier = ballots[..ballots.size - 1]
   fault = fault_of(ballot, earlier, roll, seats) else return uncounted(earlier, roll, seats)
-  uncounted(earlier, roll, seats) + [RejectedBallot { ballot, fault }]
+  uncounted(earlier, roll, seats) + [RejectedBallot { ballot: as_meant(ballot), fault }]
 }
 
 // What a member's proper ballots say.

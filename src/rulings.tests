@@ -134,3 +134,29 @@ test "a name counts however it's spelled, in each place that it's typed" (
   expect ruling.seats.map(seat => seat.stance()) == [:yes, :yes, :no]
   expect ruling.rejected_ballots.map(rejected => rejected.fault) == [:repeated]
 }
+
+type Name = ann | bo | cy | di | ed | zed
+
+table Unseen       | text: Str {
+  space            | " "
+  tab              | "\t"
+  line_break       | "\r\n"
+  no_break_space   | "\u{a0}"
+  zero_width_space | "\u{200b}"
+  direction_mark   | "\u{200f}"
+}
+
+test "a blank cast_by gets exactly the ruling that none gets" (
+  drawn: List<(Name, Vote, Name?, List<Unseen>)>,
+) {
+  var without = Papers { ..tied_papers([]), ballots: [] }, with_blanks = copy without
+  for (member, vote, caster, unseen) in drawn {
+    ballot = Ballot { member: member.name, vote, cast_by: caster?.name }
+    blank = unseen.map(piece => piece.text).join("")
+    without.ballots.push(ballot)
+    with_blanks.ballots.push(Ballot { ..ballot, cast_by: ballot.cast_by else blank })
+  }
+
+  expect rule(small_roll(), allowing_proxies(), with_blanks)
+    == rule(small_roll(), allowing_proxies(), without)
+}
