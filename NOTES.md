@@ -19,6 +19,7 @@ None.
 13. Every mark in a sheet is read for its own row's member and its own column's motion, or the sheet is refused. None is guessed at, or dropped unseen.
 14. A casting vote counts only on a tie, at a vote that has its quorum.
 15. Spellings that match are one member with one vote, or one region, wherever they're typed.
+16. A ballot with a blank `cast_by` is treated exactly as one without it.
 
 ## Other rules
 - A member who abstains counts toward the quorum, which is about who is there and not how they vote. So no change of votes reverses "without quorum", and that ruling says how many more members were needed.

@@ -44,7 +44,7 @@ Start from [examples/sitting.json](examples/sitting.json).
 
 **List the regions.** Without `regions`, the regions are those that the roll names, so a misspelling such as "Nroth" makes a region of its own and can change a verdict. The list prevents that: the file is refused if a member's region isn't on it. Regions [match as names do](#which-spellings-match). A listed region with no members counts among the regions, and gives no support.
 
-A ballot has a `member` and a `vote`, which is `yes`, `no` or `abstain`. A proxy's ballot also names the holder, in `cast_by`.
+A ballot has a `member` and a `vote`, which is `yes`, `no` or `abstain`. A proxy's ballot also names the holder, in `cast_by`. A `cast_by` with nothing to see, such as `""`, is the same as none.
 
 | Requirement | What it holds |
 |-|-|
@@ -194,6 +194,7 @@ With 4,000 regions it has taken about 100 seconds.
 **Proved,** for every ruling that `rule` returns, even if some regions have no members:
 - Each member is counted exactly once, and so has one vote at most.
 - A member's vote is the one on their ballots, and none counts if those disagree. Only ballots from the member, when present, or from the holder of their valid proxy are looked at. The only other vote that a member can have is a casting vote, which never replaces a ballot that's counted.
+- A ballot whose `cast_by` is blank is counted, or set aside and listed, just as one with none is.
 - A casting vote counts exactly when the chair is on the roll, is present in person and has no ballot counted, and the vote is tied and has its quorum. It's then the chair's vote, and puts its side ahead by one. Any other is listed as set aside, with the first reason that fits, and changes no vote.
 - A proxy stands only if the member named that holder and isn't present, the holder is present in person, and the limits on number and region are kept. Proxies are taken in the order of their list, and each that meets those conditions stands, unless the member already has one that does.
 - Every ballot is either counted or set aside, and every proxy either stands or is listed as void, with the right reason. Every name in the attendance that isn't on the roll is listed.

@@ -7,6 +7,14 @@ import ./seats { Presence, Seat, Vote }
 // A ballot for `member`'s vote. They cast it themselves, unless `cast_by` names somebody else.
 pub data Ballot is Json { member: Text, vote: Vote, cast_by: Text? = none }
 
+// A form may export a blank where nobody was named, so code reads `cast_by` through this.
+fn Ballot.named_caster(self) -> Str? {
+  claim result == as_meant(self).cast_by
+
+  name = try @cast_by
+  if name_key(name).is_empty() { none } else { name }
+}
+
 pub table BallotFault | reason: Str {
   unknown_member      | "the member isn't on the roll"
   not_present         | "the member isn't present in person"
@@ -17,11 +25,18 @@ pub table BallotFault | reason: Str {
 
 pub data RejectedBallot { ballot: Ballot, fault: BallotFault }
 
+fn Ballot.rejected_for(self, fault: BallotFault) -> RejectedBallot {
+  claim result == RejectedBallot { ballot: as_meant(self), fault }
+
+  RejectedBallot { ballot: Ballot { ..self, cast_by: @named_caster() }, fault }
+}
+
 // Each ballot is either the vote in a seat, or rejected.
 pub data Poll { seats: List<Seat>, rejected: List<RejectedBallot> }
 
 // The ballot that was meant, since a `cast_by` with nothing to see names nobody.
 spec fn as_meant(ballot: Ballot) -> Ballot {
+  opaque
   if ballot.cast_by is some(name) and name_key(name).is_empty() {
     Ballot { ..ballot, cast_by: none }
   } else {
@@ -31,7 +46,12 @@ spec fn as_meant(ballot: Ballot) -> Ballot {
 
 // Whether this ballot is for the member's vote, and came from the one person who may cast it.
 pub spec fn speaks_for(ballot: Ballot, member: Int, presence: Presence, roll: Roll) -> Bool {
-  caster = if as_meant(ballot).cast_by is some(name) { roll.find(name) } else { roll.find(ballot.member) }
+  caster = if as_meant(ballot).cast_by is some(name) {
+    roll.find(name)
+  } else {
+    roll.find(ballot.member)
+  }
+
   roll.find(ballot.member) is some(owner) and owner == member and match presence {
     :in_person => caster == owner
     :by_proxy(holder) => caster == holder
@@ -178,15 +198,15 @@ fn list_rejected(
     }
 
     member = validate(ballot, roll, presences) catch fault {
-      rejected.push(RejectedBallot { ballot, fault })
+      rejected.push(ballot.rejected_for(fault))
       continue
     }
 
     // A member with a proper ballot has no vote only if their ballots disagree.
     if seats[member].vote is none {
-      rejected.push(RejectedBallot { ballot, fault: :conflicting })
+      rejected.push(ballot.rejected_for(:conflicting))
     } else if is_counted[member] {
-      rejected.push(RejectedBallot { ballot, fault: :repeated })
+      rejected.push(ballot.rejected_for(:repeated))
     } else {
       is_counted[member] = true
     }
@@ -199,7 +219,7 @@ fn list_rejected(
 // Returns the position of the member whose vote this is.
 fn validate(ballot: Ballot, roll: Roll, presences: [Presence]) -> Size {
   member = roll.find(ballot.member) else fail BallotFault.unknown_member
-  caster = if ballot.cast_by is some(name) {
+  caster = if ballot.named_caster() is some(name) {
     roll.find(name) else fail BallotFault.no_proxy
   } else {
     member

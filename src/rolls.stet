@@ -48,6 +48,8 @@ pub type Roll {
   region_positions: Map<Text, Size> = Map(),
 }
   claim every member in @members { member.region < @regions.size }
+  // A blank, such as an empty `cast_by`, is nobody's name.
+  claim not @positions.has("")
   // The index has each member's name, and nothing else. So nobody has two places on the roll.
   claim every at, member in @members { @positions.get(name_key(member.name)) == at }
   claim every key, at in @positions { at < @members.size and name_key(@members[at].name) == key }
@@ -189,7 +191,7 @@ fn Roll.find_or_add_region(edit self, name: Str) -> Size {
 }
 
 pub fn Roll.find(self, name: Str) -> Size? {
-  claim if result is some(at) { at < @members.size }
+  claim if result is some(at) { at < @members.size and not name_key(name).is_empty() }
   claim every at, member in @members { (result == at) == (name_key(member.name) == name_key(name)) }
 
   @positions.get(name_key(name))
