@@ -982,3 +982,22 @@ test "a ballot with a blank cast_by is the member's own" with scenarios {
       """
   })
 }
+
+test "bare ditto marks get the sheet refused" with scenarios {
+  (sheet, place) = each(
+    (
+      "Name,Region,[Notes],Buses (ordinary)\nAnn,North,late,yes\nBen,North,\",yes\nCy,North,\",yes\nDi,North,,no\nEd,North,,no\n",
+      "C3: row 3",
+    ),
+    (
+      "Name\tRegion\tBuses (ordinary)\t[Notes]\r\nAnn\tNorth\tyes\t\r\nBen\tNorth\tyes\tlate\r\nCy\tNorth\tyes\t\" \r\nDi\tNorth\tno\t\r\nEd\tNorth\tno\t \"\r\n",
+      "D4: row 4",
+    ),
+  )
+  with_sheet(sheet, ordinary_orders, () => {
+    expect run_command("orders.json --sheet sheet.csv") == CommandResult {
+      exit_code: 1,
+      stderr: "carry: {place} has broken quoting: the cell's quotes look like ditto marks, which would join rows. Write out what they stand for\n",
+    }
+  })
+}
