@@ -54,30 +54,75 @@ table Piece | text: Str {
   tab       | "\t"
   lf        | "\n"
   crlf      | "\r\n"
+  cr        | "\r"
+  no_break  | "\u{a0}"
 }
 
 fn text_of(pieces: [Piece]) -> Text { pieces.map(piece => piece.text).join("") }
 
-test "what the csv package writes is read back" (rows: List<(List<Piece>, List<Piece>)>) {
-  var writer = csv.Writer.for_programs(each(',', ';', '\t'), each(:crlf, :lf))
-  var grid: List<List<Text>> = [["Name", "Region"]]
+// README.md's rule, for a cell of these pieces.
+fn is_ditto(pieces: [Piece], separator: Piece) -> Bool {
+  seen = pieces.filter(piece => piece != :space)
+  seen.any(piece => piece is :lf | :crlf | :cr)
+    and (seen[0] == separator or seen[0] is :lf | :crlf | :cr)
+    and seen.last() == separator
+}
+
+fn ditto_refusal(column: Str, row: Int) -> Text {
+  "{column}{row}: row {row} has broken quoting: the cell's quotes look like ditto marks, which would join rows. Write out what they stand for"
+}
+
+test "every short quoted cell is read, unless it's what ditto marks would make" {
+  set_time_limit(120s)
+  separator = each(Piece.comma, :semicolon, :tab)
+  kinds = Piece.all.size
+  for code in 0..kinds.pow(4) {
+    pieces = List.filled_by(4, at => Piece.all[code / kinds.pow(at) % kinds])
+    cell = text_of(pieces)
+    text = "a{separator.text}b\nc{separator.text}\"{cell.replace("\"", "\"\"")}\""
+    if is_ditto(pieces, separator) {
+      expect (text, refusal(text)) == (text, ditto_refusal("B", 2))
+    } else {
+      expect rows_of(text) == ["a|b", "c|{unicode.trim(cell)}"]
+    }
+  }
+}
+
+test "what the csv package writes is read back, unless it looks like ditto marks" (
+  rows: List<(List<Piece>, List<Piece>)>,
+) {
+  separator = each(Piece.comma, :semicolon, :tab)
+  var writer = csv.Writer.for_programs(separator.text[0], each(:crlf, :lf))
+  var grid: List<List<Text>> = [["Name", "Region"]], refusals = List<Text>()
   writer.write_row(grid[0])
   for (left, right) in rows {
     writer.write_row([text_of(left), text_of(right)])
-    grid.push([text_of(left).trim(), text_of(right).trim()])
+    grid.push([unicode.trim(text_of(left)), unicode.trim(text_of(right))])
+    if is_ditto(left, separator) { refusals.push(ditto_refusal("A", grid.size)) }
+    if is_ditto(right, separator) { refusals.push(ditto_refusal("B", grid.size)) }
   }
 
   grid.push([""])
-  expect read_grid(writer.take_text()) == grid
+  if refusals.first() is some(first) {
+    expect refusal(writer.take_text()) == first
+  } else {
+    expect read_grid(writer.take_text()) == grid
+  }
+}
+
+fn pieces_of(text: Str) -> List<Piece> {
+  text.chars.map(char => Piece.all.first_where(piece => piece.text == "{char}") else :letter)
 }
 
 fn grid_by_package(text: Str) -> List<List<Text>> {
   repaired = csv.repair(text, ',', csv.Leniency { trim_around_quotes: true })
   var reader = csv.reader_with_blank_lines(repaired, ',')
-  reader.read_all().map(cells => cells.map(cell => "{cell.trim()}"))
+  rows = reader.read_all()
+  if rows.any(cells => cells.any(cell => is_ditto(pieces_of(cell), :comma))) { return [] }
+  rows.map(cells => cells.map(cell => "{cell.trim()}"))
 }
 
-test "every short text is read or refused as the csv package would" {
+test "every short text is read or refused as the csv package would, ditto marks apart" {
   set_time_limit(120s)
   pieces = [Piece.letter, :space, :quote, :comma, :lf]
   for code in 0..5.pow(7) {

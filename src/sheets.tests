@@ -131,3 +131,23 @@ test "any other mistake in the JSON is refused as it is without a sheet" {
   source = each(with_field(`"regoins": []`), orders.replace("max_held", "max"), orders[..20], "[]")
   expect SheetSitting.from_csv(source, "Name,Region") fails json.Error { .. }
 }
+
+type Position = Int where 0 <= it <= 4
+type Gap = Int where 0 <= it <= 2
+
+// `column` counts from the one after Name.
+data Ditto { member: Position, column: Position, spaces_before: Gap, spaces_after: Gap }
+
+test "bare ditto marks are refused, in any cells after the names" (dittos: List<Ditto>) {
+  var rows: List<List<Text>> = [["Name", "Region", "[Notes]", "Proxy", "A (ordinary)", "[More]"]]
+  for name in ["Ann", "Bo", "Cy", "Di", "Ed"] { rows.push([name, "North", "late", "", "yes", ""]) }
+
+  (separator, ending) = (each(",", ";", "\t"), each("\n", "\r\n"))
+  expect refusal([rows.map(cells => cells.join(separator)).join(ending)]) == "accepted"
+  for ditto in dittos {
+    rows[ditto.member + 1][ditto.column + 1] =
+      "{" ".repeat(ditto.spaces_before)}\"{" ".repeat(ditto.spaces_after)}"
+    sheet = rows.map(cells => cells.join(separator)).join(ending)
+    expect SheetSitting.from_csv(orders, sheet) fails SheetError { .. }
+  }
+}
