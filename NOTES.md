@@ -49,6 +49,7 @@ None.
 - A report leaves the direction marks U+200E, U+200F and U+061C out of titles, kinds and names. Line breaks, other control characters, and direction overrides, embeddings and isolates become U+FFFD.
 - In a sheet, a cell with nothing to see is empty. Empty rows above the headings, and empty columns before `Name`, are skipped like any others. A skipped row may have any number of cells.
 - Spaces outside a cell's quotes are ignored too. A quote in a cell that isn't quoted is broken quoting, and so is a CR inside such a cell.
+- In the rule for ditto marks, a line break is LF, CR LF or a CR alone, and a plain space is U+0020. A cell whose quote isn't closed, or has text after it, is refused for that instead.
 - A motion's heading needs a title. Its title and its kind may have parentheses of their own, but a heading that could be read as either of two kinds is refused. So is an unknown kind on a motion that's not yet put.
 - A heading is the clerk's own only if it's all in one pair of square brackets. So `[Draft] Buses (ordinary) [2]` is refused, and not ignored.
 - A holder in a sheet's `Proxy` column who isn't on the roll is no mistake. The proxy and its ballot are set aside, as they are in JSON.

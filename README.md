@@ -152,7 +152,7 @@ These mistakes exit with 1, and no report is printed:
 - `by proxy` for a member with no holder.
 - Any casting vote after the first in a column.
 - A blank name or region, a member who is there twice, a region that isn't among the JSON's `regions`, or a blank or a repeat in that list.
-- Broken quoting, or a member's row with more or fewer cells than the headings.
+- Broken quoting, including [ditto marks](#ditto-marks), or a member's row with more or fewer cells than the headings.
 - Text that isn't UTF-8.
 - JSON that also has `roll`, `present`, `proxies` or `motions`.
 
@@ -160,6 +160,17 @@ A message names any cell or row at fault as your spreadsheet does. If the mistak
 
     carry: E2: "yse" isn't a mark. Write yes, no, abstain or present, with or without "by proxy", or absent. For a casting vote, write casting yes or casting no
     carry: F9: "no by proxy" needs a holder, but the member has none under Proxy
+
+### Ditto marks
+
+A bare `"` in each of two rows would make one quoted cell of all that's between them, and members would vanish. So in any column, even your own, a quoted cell is broken quoting if its text does all of these, ignoring plain spaces at either end:
+- It has a line break.
+- It begins with the sheet's separator or a line break.
+- It ends with the separator.
+
+The message names the cell where the quote opens. Other cells of several lines are read as usual. So is a ditto mark that's properly quoted, `""""`, as a spreadsheet saves it. That's just the character `"`, and doesn't repeat the cell above.
+
+**The rule can't know what was meant.** It refuses a real note that fits it, so reword that. And it misses ditto marks that have other text beside them, as in `" again`, or that are in the sheet's first column. Those can still join rows with no message, so if you type a sheet by hand, check the roll call.
 
 ## The library
 

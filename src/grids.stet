@@ -7,7 +7,8 @@ import ./names { name_key }
 // has no spaces around its text.
 pub fn read_grid(source: [u8]) -> List<List<Text>> fails SheetError {
   unmarked = source.strip_prefix("\u{feff}") else source
-  written = split_cells(unmarked, separator_of(unmarked))
+  separator = separator_of(unmarked)
+  written = split_cells(unmarked, separator)
 
   // This comes first, since text in another encoding may seem to have broken quoting too.
   for row, cells in written {
@@ -19,7 +20,7 @@ pub fn read_grid(source: [u8]) -> List<List<Text>> fails SheetError {
   var grid = List<List<Text>>()
   for row, cells in written {
     grid.push(List.filled_by(cells.size, column => {
-      unquote(cells[column].utf8() else panic("the encoding was checked")) catch fault {
+      unquote(cells[column].utf8() else panic("the encoding was checked"), separator) catch fault {
         fail SheetError.at(row, column, "row {row + 1} has broken quoting: {fault.reason}")
       }
     }))
@@ -65,9 +66,10 @@ table QuotingFault | reason: Str {
   bare_cr          | "the cell has a CR in it, but isn't in quotes. A row ends in LF or CR LF"
   unclosed         | "the cell's quote isn't closed"
   text_after_quote | "the cell has text after its closing quote"
+  ditto_marks      | "the cell's quotes look like ditto marks, which would join rows. Write out what they stand for"
 }
 
-fn unquote(written: Str) -> Text fails QuotingFault {
+fn unquote(written: Str, separator: u8) -> Text fails QuotingFault {
   cell = unicode.trim(written)
   quoted = cell.strip_prefix("\"") else {
     if cell.has('"') { fail :bare_quote }
@@ -79,5 +81,18 @@ fn unquote(written: Str) -> Text fails QuotingFault {
   // cell.
   after = quoted.replace("\"\"", "").cut('"').1.map(text => text.size) else fail :unclosed
   if after > 0 { fail :text_after_quote }
-  unicode.trim(quoted[..quoted.size - 1].replace("\"\"", "\""))
+  inside = quoted[..quoted.size - 1]
+  if is_between_ditto_marks(inside, separator) { fail :ditto_marks }
+  unicode.trim(inside.replace("\"\"", "\""))
 }
+
+// A bare quote in each of two rows makes one quoted cell, whose text runs from the end of the first
+// one's cell to the start of the second's. Only spaces are trimmed, as a tab may be the separator.
+fn is_between_ditto_marks(inside: [u8], separator: u8) -> Bool {
+  text = inside.trim_chars(" ")
+  text.any(is_line_break)
+    and (text[0] == separator or is_line_break(text[0]))
+    and text.last() == separator
+}
+
+fn is_line_break(byte: u8) -> Bool { byte is '\n' | '\r' }
