@@ -581,6 +581,7 @@ test "a casting vote breaks a tie, and every part of the report includes it" wit
     It would have failed with 1 vote changed to no, and no fewer. For example:
       Amara  North  yes
     That would make it 3 yes to 4 no: majority short by 1 (had 3, needed 4).
+    This starts from the votes as counted, and doesn't ask again whether there's a tie.
 
     Roll call:
       Amara  North    yes
@@ -614,6 +615,7 @@ test "after a casting vote, the usual tests decide" with scenarios {
     It would have carried with 1 vote changed to yes, and no fewer. For example:
       Amara  North  no
     That would make it 4 yes to 3 no: majority met (had 4, needed 4).
+    This starts from the votes as counted, and doesn't ask again whether there's a tie.
 
     ================================================================================
     CARRIED: Adjourn, with no casting vote (procedural)
@@ -639,6 +641,7 @@ test "after a casting vote, the usual tests decide" with scenarios {
     It would have carried with 1 vote changed to yes, and no fewer. For example:
       Chloé  North  no
     That would make it 5 yes to 2 no: majority met (had 5, needed 5).
+    This starts from the votes as counted, and doesn't ask again whether there's a tie.
 
     """
   expect_reports("--brief", motions, reports)
@@ -665,6 +668,7 @@ test "a casting vote counts in the chair's region" with scenarios {
     It would have failed with 1 vote changed to no, and no fewer. For example:
       Amara  North  yes
     That would make it 3 yes to 4 no: majority short by 1 (had 3, needed 4), regions short by 1 (had 1, needed 2).
+    This starts from the votes as counted, and doesn't ask again whether there's a tie.
 
     """
   expect_reports("--brief", [motion], reports)
@@ -685,6 +689,7 @@ test "a vote with no yes and no no is tied" with scenarios {
     It would have failed with 1 vote changed to no, and no fewer. For example:
       Grace  Islands  yes
     That would make it 0 yes to 1 no: majority short by 1 (had 0, needed 1).
+    This starts from the votes as counted, and doesn't ask again whether there's a tie.
 
     """
   expect_reports("--brief", [motion], reports)
@@ -715,6 +720,7 @@ test "a casting vote that's out of order is set aside, with the reason" with sce
     It would have failed with 1 vote changed to no, and no fewer. For example:
       Ben  North  yes
     That would make it 2 yes to 3 no: majority short by 1 (had 2, needed 3).
+    This starts from the votes as counted, and doesn't ask again whether there's a tie.
 
     Set aside:
       casting vote of Zed (no)  the chair isn't on the roll
@@ -730,6 +736,7 @@ test "a casting vote that's out of order is set aside, with the reason" with sce
     It would have carried with 1 vote changed to yes, and no fewer. For example:
       Chloé  North  no
     That would make it 4 yes to 2 no: majority met (had 4, needed 4).
+    This starts from the votes as counted, and doesn't ask again whether there's a tie.
 
     Set aside:
       casting vote of Hamza (yes)  the chair isn't present in person
@@ -758,6 +765,7 @@ test "a casting vote that's out of order is set aside, with the reason" with sce
     It would have carried with 1 vote changed to yes, and no fewer. For example:
       Chloé  North  no
     That would make it 3 yes to 2 no: majority met (had 3, needed 3).
+    This starts from the votes as counted, and doesn't ask again whether there's a tie.
 
     Set aside:
       ballot of Hamza (yes)       the member isn't present in person
@@ -802,6 +810,7 @@ test "each of a sheet's motions may have a casting vote" with scenarios {
       It would have failed with 1 vote changed to no, and no fewer. For example:
         Amara  North  yes
       That would make it 2 yes to 3 no: majority short by 1 (had 2, needed 3).
+      This starts from the votes as counted, and doesn't ask again whether there's a tie.
 
       Roll call:
         Amara  North  yes
@@ -823,6 +832,7 @@ test "each of a sheet's motions may have a casting vote" with scenarios {
       It would have carried with 1 vote changed to yes, and no fewer. For example:
         Amara  North  no
       That would make it 3 yes to 2 no: majority met (had 3, needed 3).
+      This starts from the votes as counted, and doesn't ask again whether there's a tie.
 
       Roll call:
         Amara  North  no
@@ -999,5 +1009,66 @@ test "bare ditto marks get the sheet refused" with scenarios {
       exit_code: 1,
       stderr: "carry: {place} has broken quoting: the cell's quotes look like ditto marks, which would join rows. Write out what they stand for\n",
     }
+  })
+}
+
+test "a reversal says what it starts from, just if there's a casting vote" with scenarios {
+  members = [
+    `"roll": [{"name": "Amara", "region": "North"}, {"name": "Ben", "region": "North"},`,
+    `  {"name": "Cy", "region": "North"}, {"name": "Di", "region": "North"},`,
+    `  {"name": "Ed", "region": "North"}],`,
+    `"present": ["Amara", "Ben", "Cy", "Di", "Ed"]`,
+  ].join("\n")
+  motions = [
+    motion_of("Buses", "ordinary", "Ben:yes Cy:yes Di:yes Ed:no", [casting_of("Amara", "yes")]),
+    motion_of("Lunch", "ordinary", "Ben:yes Cy:yes Di:yes Ed:no", []),
+    motion_of("Pizza", "ordinary", "", [`"present": ["Amara"]`, casting_of("Amara", "yes")]),
+  ].join(", ")
+  input = "\{{orders_for_ties}, {members}, \"motions\": [{motions}]}"
+  with_tool(() => {
+    result = run_command("--brief", input: input)
+    expect result.exit_code == 0
+    expect result.stdout == """
+      CARRIED: Buses (ordinary)
+      3 yes, 1 no, 0 abstained, 1 not voting, 0 absent
+
+      Test      Rule                                            Share             Needed  Had
+      Quorum    more than 1/2 of members in person or by proxy  1/2 of 5 = 2 1/2       3    5  met
+      Majority  more than 1/2 of yes and no votes               1/2 of 4 = 2           3    3  met
+
+      It would have failed with 1 vote changed to no, and no fewer. For example:
+        Ben  North  yes
+      That would make it 2 yes to 2 no: majority short by 1 (had 2, needed 3).
+      This starts from the votes as counted, and doesn't ask again whether there's a tie.
+
+      Set aside:
+        casting vote of Amara (yes)  the vote wasn't tied
+
+      ================================================================================
+      CARRIED: Lunch (ordinary)
+      3 yes, 1 no, 0 abstained, 1 not voting, 0 absent
+
+      Test      Rule                                            Share             Needed  Had
+      Quorum    more than 1/2 of members in person or by proxy  1/2 of 5 = 2 1/2       3    5  met
+      Majority  more than 1/2 of yes and no votes               1/2 of 4 = 2           3    3  met
+
+      It would have failed with 1 vote changed to no, and no fewer. For example:
+        Ben  North  yes
+      That would make it 2 yes to 2 no: majority short by 1 (had 2, needed 3).
+
+      ================================================================================
+      WITHOUT QUORUM: Pizza (ordinary)
+      0 yes, 0 no, 0 abstained, 1 not voting, 4 absent
+
+      Test      Rule                                            Share             Needed  Had
+      Quorum    more than 1/2 of members in person or by proxy  1/2 of 5 = 2 1/2       3    1  short by 2
+      Majority  more than 1/2 of yes and no votes               1/2 of 0 = 0           1    0  short by 1
+
+      No change of votes would carry it. A quorum needed 2 more members in person or by proxy.
+
+      Set aside:
+        casting vote of Amara (yes)  the motion has no quorum
+
+      """
   })
 }
