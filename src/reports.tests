@@ -1,6 +1,6 @@
 import ./attendance { Proxy, ProxyRules }
 import ./ballots { Ballot }
-import ./casting { CastingVote }
+import ./casting { CastingVote, Side }
 import ./fixtures { majority, needing, seats_from, small_roll, with_regions }
 import ./rolls { Entry }
 import ./rulings { Papers, rule }
@@ -516,4 +516,42 @@ test "every character is printed by one rule wherever it's typed, and none start
   place = each(Place.all)
   expect words_by_line(report_with(typed, place).replace(printed, "#"))
     == words_by_line(report_with("#", place))
+}
+
+const caveat = "This starts from the votes as counted, and doesn't ask again whether there's a tie."
+
+// The papers of a delegate who checks the reversal.
+fn with_changes(papers: Papers, reversal: Reversal) -> Papers {
+  changed = reversal.members.map(member => small_roll().members[member].name)
+  kept = papers.ballots.filter(ballot => not changed.has(ballot.member))
+  Papers { ..papers, ballots: kept + changed.map(member => Ballot { member, vote: reversal.vote }) }
+}
+
+test "a reversal holds when it's run again, or else the report says why it may not" (
+  members: [(Bool, Vote?); 5],
+  side: Side?,
+) {
+  roll = small_roll()
+  requirements = needing(each("more than 1/2", "at least 2/3"), quorum: "at least 2")
+  chair = each("Ann", "Zed")
+  var papers = Papers { present: [], ballots: [] }
+  papers.casting_vote = side.map(vote => CastingVote { chair, vote })
+  for at, (is_away, cast) in members {
+    member = roll.members[at].name
+    if not is_away { papers.present.push(member) }
+    if cast is some(vote) { papers.ballots.push(Ballot { member, vote }) }
+  }
+
+  text = report_on(requirements, papers)
+  reversal = rule(roll, requirements, papers).reversal else {
+    expect not text.contains(caveat)
+    return
+  }
+
+  lines = text.lines()
+  recount =
+    lines.find_where(line => line.starts_with("That would make it")) else panic("no recount")
+  rerun = rule(roll, requirements, with_changes(papers, reversal))
+  expect rerun.count == reversal.recount or lines[recount + 1] == caveat
+  expect lines[recount + 1] == if side is none { "" } else { caveat }
 }
