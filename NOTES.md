@@ -9,7 +9,7 @@ None.
 3. No motion carries without a quorum, even when support is unanimous.
 4. Majorities are compared as exact fractions, with abstentions treated as the standing orders direct.
 5. A motion that has a quorum carries exactly when it has its majority and the support of enough regions.
-6. The vote changes in a ruling would really reverse it, and no fewer would. They name each member once, and the recount is the count with just those changes. They start from the votes as counted, including any casting vote, without asking again whether there's a tie.
+6. The vote changes in a ruling would really reverse it, and no fewer would. They name each member once, and the recount is the count with just those changes. They start from the votes as counted, including any casting vote, without asking again whether there's a tie. If the motion has a casting vote, counted or set aside, its report says so.
 7. Every figure in a ruling is right for the votes, and the verdict follows from the figures.
 8. Each member counts in the region that the roll gives them, and each region counts once. When the regions are listed, a ruling counts exactly those, and a member of any other region gets the file refused.
 9. Nothing is dropped unseen: every ballot is counted or set aside, and every proxy stands or is listed as void. Every casting vote is shown, as counted or as set aside.

@@ -87,7 +87,7 @@ A casting vote that's in order counts as one more yes or no, in the chair's regi
     4 yes, 3 no, 0 abstained, 0 not voting, 1 absent
     Tied at 3 each. Amara gave the casting vote: yes.
 
-The usual tests then decide, so a motion that needs two thirds may still fail. The votes that would reverse the result are worked out from the votes as counted, without asking again whether there's a tie.
+The usual tests then decide, so a motion that needs two thirds may still fail.
 
 A casting vote that isn't in order is listed last under "Set aside", as `casting vote of Amara (yes)`, with the first of these reasons that fits:
 
@@ -98,6 +98,10 @@ A casting vote that isn't in order is listed last under "Set aside", as `casting
 | `the motion has no quorum` | The quorum is missed |
 | `the vote wasn't tied` | Without it, the yes and no votes that are counted differ. None each is a tie |
 | `the chair has already voted` | Their own ballot is counted, even if it's an abstention |
+
+Changing ballots can make or break a tie, so running the motion again may give another result than its reversal says. If a motion has a casting vote, whether counted or set aside, any reversal therefore ends with this line:
+
+    This starts from the votes as counted, and doesn't ask again whether there's a tie.
 
 **A casting vote is the chair's one vote,** since no member has two. So a chair who may need to break a tie casts no ballot of their own. They may still vote for others as a proxy's holder.
 

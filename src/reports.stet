@@ -142,7 +142,15 @@ fn regions_table(roll: Roll, majority: Majority, regional: RegionalCount) -> Tex
 }
 
 fn closeness(roll: Roll, requirements: Requirements, ruling: Ruling) -> Text {
-  if ruling.reversal is some(reversal) { return reversal_words(roll, ruling.seats, reversal) }
+  if ruling.reversal is some(reversal) {
+    words = reversal_words(roll, ruling.seats, reversal)
+    if ruling.casting_vote is none { return words }
+
+    // Changed ballots could make or break a tie, so running them again may give another result.
+    return words
+      + "This starts from the votes as counted, and doesn't ask again whether there's a tie.\n"
+  }
+
   if ruling.count.verdict == :failed {
     return "No change of votes would carry it, even if all those present or represented voted yes.\n"
   }
