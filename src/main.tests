@@ -433,7 +433,7 @@ test "each motion's proxies are checked in the order of the rows" with scenarios
   })
 }
 
-test "motions may share a heading, and one with no marks isn't yet put" with scenarios {
+test "motions may share a heading, and one with nobody there isn't yet put" with scenarios {
   sheet = [
     "Name\tRegion\tLate buses (ordinary)\tLate buses (ordinary)\tPizza (ordinary)\tClosing (ordinary)\n",
     "Ann\tNorth\tyes\tyes\t\tabsent\n",
@@ -471,14 +471,7 @@ test "motions may share a heading, and one with no marks isn't yet put" with sce
       NOT YET PUT: Pizza (ordinary)
 
       ================================================================================
-      WITHOUT QUORUM: Closing (ordinary)
-      0 yes, 0 no, 0 abstained, 0 not voting, 3 absent
-
-      Test      Rule                                            Share             Needed  Had
-      Quorum    more than 1/2 of members in person or by proxy  1/2 of 3 = 1 1/2       2    0  short by 2
-      Majority  more than 1/2 of yes and no votes               1/2 of 0 = 0           1    0  short by 1
-
-      No change of votes would carry it. A quorum needed 2 more members in person or by proxy.
+      NOT YET PUT: Closing (ordinary)
 
       """
   })
@@ -1068,6 +1061,46 @@ test "a reversal says what it starts from, just if there's a casting vote" with 
 
       Set aside:
         casting vote of Amara (yes)  the motion has no quorum
+
+      """
+  })
+}
+
+test "apologies for the whole day don't put the motions still to come" with scenarios {
+  sheet = [
+    "Name,Region,[Notes],Buses (ordinary),Lunch (ordinary),Pizza (ordinary)\n",
+    "Ann,North,\"late,\nleft early,\",yes,present,\n",
+    "Ben,North,\"\"\"\",yes,,\n",
+    "Cy,North,\"\"\"\",no,,\n",
+    "Jun,North,\"\nill, sends apologies\",absent,absent,Absent\n",
+  ].join("")
+  with_sheet(sheet, ordinary_orders, () => {
+    result = run_command("orders.json --sheet sheet.csv --brief")
+    expect result.exit_code == 0
+    expect result.stdout == """
+      CARRIED: Buses (ordinary)
+      2 yes, 1 no, 0 abstained, 0 not voting, 1 absent
+
+      Test      Rule                                            Share             Needed  Had
+      Quorum    more than 1/2 of members in person or by proxy  1/2 of 4 = 2           3    3  met
+      Majority  more than 1/2 of yes and no votes               1/2 of 3 = 1 1/2       2    2  met
+
+      It would have failed with 1 vote changed to no, and no fewer. For example:
+        Ann  North  yes
+      That would make it 1 yes to 2 no: majority short by 1 (had 1, needed 2).
+
+      ================================================================================
+      WITHOUT QUORUM: Lunch (ordinary)
+      0 yes, 0 no, 0 abstained, 1 not voting, 3 absent
+
+      Test      Rule                                            Share         Needed  Had
+      Quorum    more than 1/2 of members in person or by proxy  1/2 of 4 = 2       3    1  short by 2
+      Majority  more than 1/2 of yes and no votes               1/2 of 0 = 0       1    0  short by 1
+
+      No change of votes would carry it. A quorum needed 2 more members in person or by proxy.
+
+      ================================================================================
+      NOT YET PUT: Pizza (ordinary)
 
       """
   })

@@ -29,12 +29,12 @@ test "each mark goes to its row's member and its column's motion" {
   ]) == ["A: yes no", "B: silent abstain"]
 }
 
-test "a motion is put once there's anything under its heading" {
+test "a motion is put once there's anything but absent under its heading" {
   expect stances([
     "Name,Region,A (ordinary),B (ordinary),C (ordinary)",
     "Ann,North,\u{200b},,",
     "Bo,North, ,absent,yes",
-  ]) == ["A isn't put", "B: absent absent", "C: absent yes"]
+  ]) == ["A isn't put", "B isn't put", "C: absent yes"]
   expect stances(["Name,Region,A (ordinary)"]) == ["A isn't put"]
   expect stances(["Name,Region", "Ann,North"]) == []
 }
