@@ -41,8 +41,12 @@ fn any_members(edit rng: random.Rng) -> List<Member> {
 
 fn any_motion(edit rng: random.Rng, member_count: Size) -> Motion {
   is_put = rng.below(5) > 0
-  var marks: List<Text> =
-    List.filled_by(member_count, _ => if is_put { any_mark(edit rng) } else { "" })
+  var marks: List<Text> = List.filled_by(member_count, _ => if is_put {
+    any_mark(edit rng)
+  } else {
+    pick(edit rng, ["", "absent"])
+  })
+
   if is_put and rng.below(2) == 0 {
     marks[rng.below(member_count)] = pick(edit rng, ["casting yes", "casting no"])
   }
@@ -136,10 +140,13 @@ test "a motion gets the same report from a sheet as from JSON" (seed: u64) {
   expect sheet.motions.size == motions.size
   for at, motion in motions {
     printed = report_sheet_motion(sheet.roll, sheet.motions[at], has_roll_call: true)
-    if motion.marks.all(mark => mark == "") {
+    sitting = Sitting.from_json(as_json(members, motion))
+    if motion.marks.all(mark => mark is "" | "absent") {
       expect printed == "NOT YET PUT: {motion.title.replace("\n", "\u{fffd}")} ({motion.kind})\n"
+
+      // JSON has only motions that were put, even if nobody was there.
+      expect sitting.motions[0].ruling.count.verdict == :without_quorum
     } else {
-      sitting = Sitting.from_json(as_json(members, motion))
       expect printed == report(sitting.roll, sitting.motions[0], has_roll_call: true)
     }
   }

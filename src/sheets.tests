@@ -39,6 +39,21 @@ test "a motion is put once there's anything but absent under its heading" {
   expect stances(["Name,Region", "Ann,North"]) == []
 }
 
+test "of all columns, just those that show somebody taking part get a ruling" {
+  away: List<Text> = ["", "\u{200b}", "absent", " ABSENT"]
+  in_person: List<Text> = ["yes", "no", "abstain", "present"]
+  marks = away + in_person + in_person.map(word => "{word} by proxy")
+  for ann in marks + ["casting yes", "casting no"] {
+    for bo in marks {
+      rows = ["Ann,North,Bo,{ann}", "Bo,North,Nobody,{bo}"]
+      for first in 0..2 {
+        motions = stances(["Name,Region,Proxy,A (ordinary)", rows[first], rows[1 - first]])
+        expect (rows, motions == ["A isn't put"]) == (rows, away.has(ann) and away.has(bo))
+      }
+    }
+  }
+}
+
 test "a member's row has a cell for each heading" {
   (line, size) = each(
     ("Ann", "1 cell"),
