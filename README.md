@@ -146,9 +146,11 @@ Case, spacing and invisible characters don't matter in a mark, or in the heading
 
 A motion gets the report that it would get from JSON. Its proxies are checked in the order of the rows, so if a holder has left or has too many, the proxy and its ballot are set aside, and the motion is still ruled on.
 
-You can run it between votes. A motion with nothing under its heading gets no ruling, and just this line:
+You can run it between votes. A motion with nothing under its heading but `absent` and empty cells gets no ruling, and just this line:
 
     NOT YET PUT: Pizza at every sitting (ordinary)
+
+**Finish a column before you rely on its ruling.** With any other mark in it, a motion is ruled on as it stands, and everybody who isn't marked yet counts as absent.
 
 These mistakes exit with 1, and no report is printed:
 - Any other heading or mark, a missing `Region` column, or `Name`, `Region` or `Proxy` twice.

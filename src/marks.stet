@@ -8,18 +8,11 @@ import ./rolls { Roll }
 import ./rulings { Papers, Ruling, proxies_held, rule }
 import ./seats { Seat, Vote }
 
-// A blank means absent too, but a motion whose marks are all blank hasn't been put.
-pub type Mark =
-  | blank
-  | absent
-  | in_person(vote: Vote?)
-  | by_proxy(vote: Vote?)
-  | casting(vote: Side)
+pub type Mark = absent | in_person(vote: Vote?) | by_proxy(vote: Vote?) | casting(vote: Side)
 
 pub fn Mark.read(cell: Str) -> Mark? {
   match name_key(cell) {
-    "" => :blank
-    "absent" => :absent
+    "" | "absent" => :absent
     "yes" => :in_person(:yes)
     "no" => :in_person(:no)
     "abstain" => :in_person(:abstain)
@@ -38,7 +31,7 @@ pub fn Mark.read(cell: Str) -> Mark? {
 // set aside.
 spec fn follows(seat: Seat, mark: Mark, holder: Str, roll: Roll) -> Bool {
   match mark {
-    :blank | :absent => seat.presence == :absent
+    :absent => seat.presence == :absent
     :in_person(vote) => seat.presence == :in_person and seat.vote == vote
     :by_proxy(vote) => seat.presence == :absent
       or (seat.presence is :by_proxy(at) and roll.find(holder) == at and seat.vote == vote)
@@ -96,7 +89,7 @@ pub fn rule_on_marks(
 
 spec fn vote_in(mark: Mark) -> Vote? {
   match mark {
-    :blank | :absent | :casting(_) => none
+    :absent | :casting(_) => none
     :in_person(vote) | :by_proxy(vote) => vote
   }
 }
@@ -162,7 +155,7 @@ fn papers_of(roll: Roll, marks: [Mark], holders: [Text]) -> Papers {
 
     member = roll.members[at].name
     match mark {
-      :blank | :absent => {}
+      :absent => {}
       :in_person(cast) => {
         papers.present.push(member)
         if cast is some(vote) { papers.ballots.push(Ballot { member, vote }) }

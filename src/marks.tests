@@ -15,7 +15,7 @@ fn stances(ruling: Ruling) -> List<Stance> { ruling.seats.map(seat => seat.stanc
 
 test "a mark is matched as a name is" {
   expect Mark.read(each("yes by proxy", "YES\u{a0} By\nPro\u{ad}xy\u{200f}")) == :by_proxy(:yes)
-  expect Mark.read(each("", " ", "\u{200b}")) == :blank
+  expect Mark.read(each("", " ", "\u{200b}")) == :absent
 }
 
 test "no other mark is guessed at" {

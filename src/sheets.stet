@@ -196,7 +196,7 @@ fn rule_on_column(
   marks: [Mark],
   holders: [Text],
 ) -> SheetMotion {
-  if marks.all(mark => mark == :blank) { return :not_yet_put(motion.title, motion.kind) }
+  if marks.all(mark => mark == :absent) { return :not_yet_put(motion.title, motion.kind) }
   requirements = standing_orders.get(motion.kind) else panic("a heading has a known kind")
   ruling = rule_on_marks(roll, requirements, marks, holders)
   :ruled(RuledMotion { title: motion.title, kind: motion.kind, requirements, ruling })
