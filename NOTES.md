@@ -1,7 +1,7 @@
 # Notes
 
 ## Open questions about the spec
-None.
+- **Should case 5 of examples.jsonl name Cy?** It expects a refusal that names Bartholomew, whose `Côte d’Or` differs from the listed `Côte d'Or` only in its apostrophe. But those match (rule 15), so the file is refused for Cy's `Jrua`. The case is taken to be out of date.
 
 ## Rules that must always hold
 1. Nobody votes twice: each member contributes at most one vote, in person or by proxy. A casting vote is the chair's one vote, so a chair who has voted, even to abstain, has none.

@@ -69,6 +69,11 @@ test "the first member whose region isn't listed is named, with the region as it
   )
 }
 
+test "a region with another apostrophe is listed, so the mistake after it is named" {
+  lines = [("Ann", "Côte d'Or"), ("Bartholomew", "Côte d’Or"), ("Cy", "Jrua")]
+  expect listed_roll(["Côte d'Or", "Jura"], lines) fails RegionError.not_listed("Cy", "Jrua")
+}
+
 test "an empty list is still a list" {
   expect listed_roll([], [("Ann", "North")]) fails RegionError.not_listed("Ann", "North")
   expect listed_roll([], []).regions.is_empty()
