@@ -242,4 +242,4 @@ What's proved of a reversal doesn't ask again whether there's a tie. So if a mot
 - Reading a sheet: its CSV and headings, what each mark's words mean, which member and motion each cell belongs to, which requirements apply to each motion, which motions aren't yet put, and what's refused and at which cell.
 - That a sheet's motion gets the same report as it does from JSON, with its proxies in the order of the rows. Generated sittings are written both ways, and their reports compared.
 - That no cell can forge a line of a report or a message.
-- The report and the command. The proofs stop at the `Ruling`, so printing each figure in its place, and each casting vote, is only tested. So is the rule that no title, kind or name can forge a line, which is tried with every Unicode character.
+- The report and the command. The proofs stop at the `Ruling`, so printing each figure in its place, each casting vote and the line about what a reversal starts from is only tested. So is the rule that no title, kind or name can forge a line, which is tried with every Unicode character.
