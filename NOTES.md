@@ -29,7 +29,7 @@
 - A casting vote that's set aside has the chair's name as it was typed, as a ballot does.
 - A share is never met by nobody. A motion or a region where everybody abstains fails, though 0 is "at least 2/3" of 0.
 - A share of 0, or one that can't be reached, such as "more than 1/1", is refused. A fixed number that's larger than the roll or the number of regions is accepted, and is never met.
-- So that Turkish capitals match, i, ı, I and İ are one letter in a name or a region. A name with nothing to see is blank. Kinds of motion have to match exactly.
+- A name with nothing to see is blank. Kinds of motion have to match exactly.
 - Any mark above or below a Greek letter is ignored as an accent is, including a breathing. The exception is the iota subscript, which is the letter ι, as it is in capitals. An accent that's typed beside a letter as a character of its own, such as U+0384, still counts.
 - If a sitting lists its `regions`, they are exactly those, in the list's order and spelled as it has them, without spaces around them. An empty list is still a list, but `null` is no list. Without one, they are those that the roll names.
 - A list of regions with a blank name or a repeat is refused, before the roll is looked at. So is a member whose region isn't listed, even if no motion has a regional test. Of several mistakes in the list or the roll, the first is named.

@@ -70,6 +70,7 @@ Spellings that match are one member, or one region, wherever they're typed. Thes
 - Case, the spaces around and between words, invisible characters, and whether an accent was typed with its letter or after it.
 - Which of four apostrophes is used: `'` (U+0027), `‘` (U+2018), `’` (U+2019) or `ʼ` (U+02BC).
 - Accents on Greek letters, including the diaeresis, so `Γιώργος` is `ΓΙΩΡΓΟΣ`.
+- The dot on an i. So that Turkish capitals match, i, ı, I and İ are one letter.
 
 **Any other difference makes another name.** `Chloe` isn't `Chloé`, and `ONeil` isn't `O'Neil`. Nor do other characters match by looking alike, such as `´` for an apostrophe, or a Latin `A` for a Greek `Α`.
 
