@@ -1,13 +1,13 @@
 // These tests run the real main on a simulated machine.
 import json
 import server/scenarios { CommandResult, run_command, write_file }
-
-const example: [u8] = embed "../examples/sitting.json"
-
-fn example_text() -> Text { example.utf8_lossy() }
+import ./samples {
+  casting_of, example_orders, example_sheet, example_sitting, kind_of, motion_of, orders_of,
+  ordinary, ordinary_orders, proxies_of, regional_of, sitting_of,
+}
 
 fn with_tool(scene: fn()) {
-  scenarios.run(main, autostart: false, files: [("sitting.json", example_text())], scene)
+  scenarios.run(main, autostart: false, files: [("sitting.json", example_sitting)], scene)
 }
 
 test "each motion gets a verdict, from a file or from standard input" with scenarios {
@@ -17,7 +17,7 @@ test "each motion gets a verdict, from a file or from standard input" with scena
     expect result.stdout.starts_with("CARRIED: Free buses")
     expect result.stdout.contains("\nFAILED: Two-year terms")
     expect result.stdout.contains("\nWITHOUT QUORUM: Pizza")
-    expect run_command("", input: example_text()) == result
+    expect run_command("", input: example_sitting) == result
   })
 }
 
@@ -52,14 +52,14 @@ test "a mistake in the file is named, and nothing is ruled on" with scenarios {
     ),
   )
   with_tool(() => {
-    expect run_command("", input: example_text().replace(old_text, new_text))
+    expect run_command("", input: example_sitting.replace(old_text, new_text))
       == CommandResult { exit_code: 1, stderr: "carry: {message}\n" }
   })
 }
 
 test "a misspelled region doesn't carry a motion" with scenarios {
   with_tool(() => {
-    input = example_text().replace(`"Ben", "region": "North"`, `"Ben", "region": "Nroth"`)
+    input = example_sitting.replace(`"Ben", "region": "North"`, `"Ben", "region": "Nroth"`)
     result = run_command("", input: input)
     expect not result.stdout.contains("CARRIED: Two-year terms")
     expect result == CommandResult {
@@ -70,7 +70,7 @@ test "a misspelled region doesn't carry a motion" with scenarios {
 }
 
 test "a report has the regions in the list's order and spelling" with scenarios {
-  input = example_text()
+  input = example_sitting
     .replace(`["North", "Coast", "Islands"]`, `["Islands", " The Coast ", "North"]`)
     .replace(`"Amara", "region": "North"`, `"Amara", "region": "north "`)
     .replace(`"Elif", "region": "Coast"`, `"Elif", "region": "THE COAST"`)
@@ -129,7 +129,7 @@ test "a missing file is reported" with scenarios {
 }
 
 test "a damaged file is refused or ruled on, and never crashes" (position: u16, new_byte: u8?) {
-  var input = copy example
+  var input = copy example_sitting.bytes
   index = Int(position) % input.size
   if new_byte is some(byte) { input[index] = byte } else { input.truncate(index) }
   sitting = Sitting.from_json(input) catch _ { return }
@@ -149,18 +149,15 @@ test "no typo in one of the example's regions changes a ruling" (
   at = Int(position) % region.size
   typo =
     region[..at] + (added.map(char => "{char}") else "") + region[if drops { at + 1 } else { at }..]
-  around = example_text().split_text(json.quote(region)).map(part => "{part}")
+  around = example_sitting.split_text(json.quote(region)).map(part => "{part}")
   gap = 1 + Int(mention) % (around.size - 1)
   input = around[..gap].join(json.quote(region))
     + json.quote(typo)
     + around[gap..].join(json.quote(region))
 
   sitting = Sitting.from_json(input) catch _ { return }
-  expect sitting.motions == Sitting.from_json(example).motions
+  expect sitting.motions == Sitting.from_json(example_sitting).motions
 }
-
-const example_orders: [u8] = embed "../examples/orders.json"
-const example_sheet: [u8] = embed "../examples/sheet.csv"
 
 fn with_sheet(sheet: [u8], orders: [u8], scene: fn()) {
   with_tool(() => {
@@ -220,8 +217,8 @@ test "no cell can forge a line of a report or a message" with scenarios {
   filled = sheet.lines()
     .map(line => line.split(',').map(cell => "\"{cell.replace("#", forged)}\"").join(","))
     .join("\n")
-  orders = example_orders.utf8_lossy().replace(`"Coast"`, json.quote(forged))
-  with_sheet(filled, if exit_code == 0 { orders } else { example_orders.utf8_lossy() }, () => {
+  orders = example_orders.replace(`"Coast"`, json.quote(forged))
+  with_sheet(filled, if exit_code == 0 { orders } else { example_orders }, () => {
     result = run_command("orders.json --sheet sheet.csv")
     printed = result.stdout + result.stderr
     expect result.exit_code == u8(exit_code) and printed.contains("FORGED")
@@ -229,13 +226,6 @@ test "no cell can forge a line of a report or a message" with scenarios {
     expect not printed.chars.any(char => char != '\n' and char.is_unsafe_to_print())
   })
 }
-
-const ordinary_orders = [
-  `{"standing_orders": {"ordinary": {`,
-  `   "quorum": {"minimum": "more than 1/2", "counts_proxies": true},`,
-  `   "majority": {"share": "more than 1/2", "base": "yes_and_no"},`,
-  `   "proxies": {"max_held": 1}}}}`,
-].join("\n")
 
 test "a sheet gets a full report for each motion" with scenarios {
   sheet = [
@@ -491,12 +481,12 @@ test "a mistake in a sheet or its JSON is named, and nothing is ruled on" with s
       "carry: D1: the heading \"Pizza (ordinray)\" is of a kind that the standing orders don't have\n",
     ),
     (
-      example_orders.utf8_lossy(),
+      example_orders,
       "Name,Two-year terms (constitutional),Region\nAmara,yes,North\n,,\nBen,yes,Nroth\nElif,yes,Coast\n",
       "carry: C4: Ben's region, \"Nroth\", isn't on the list of regions\n",
     ),
     (
-      ordinary_orders.replace("}}}}", `}}}, "motions": []}`),
+      orders_of([ordinary], [`"motions": []`]),
       "Name,Region,Buses (ordinary)\nAnn,North,yes\n",
       "carry: with a sheet, the JSON can't have \"motions\"\n",
     ),
@@ -508,7 +498,7 @@ test "a mistake in a sheet or its JSON is named, and nothing is ruled on" with s
 }
 
 test "a damaged sheet is refused or ruled on, and never crashes" (position: u16, new_byte: u8?) {
-  var input = copy example_sheet
+  var input = copy example_sheet.bytes
   index = Int(position) % input.size
   if new_byte is some(byte) { input[index] = byte } else { input.truncate(index) }
   sitting = SheetSitting.from_csv(example_orders, input) catch _ { return }
@@ -517,45 +507,24 @@ test "a damaged sheet is refused or ruled on, and never crashes" (position: u16,
   }
 }
 
-const orders_for_ties = [
-  `"standing_orders": {`,
-  `  "ordinary": {QUORUM, "majority": HALF, "proxies": {"max_held": 1}},`,
-  `  "procedural": {QUORUM, "majority": {"share": "at least 1/2", "base": "yes_and_no"}},`,
-  `  "constitutional": {QUORUM, "majority": {"share": "at least 2/3", "base": "yes_and_no"}},`,
-  `  "regional": {QUORUM, "majority": HALF, "regional": {"regions": "at least 2", "majority": HALF}}}`,
-].join("\n")
-  .replace("QUORUM", `"quorum": {"minimum": "more than 1/2", "counts_proxies": true}`)
-  .replace("HALF", `{"share": "more than 1/2", "base": "yes_and_no"}`)
-
-// A sitting of eight members, of whom Hamza is away.
-fn sitting_of(motions: [Text]) -> Text {
-  members = [
-    `"roll": [{"name": "Amara", "region": "North"}, {"name": "Ben", "region": "North"},`,
-    `  {"name": "Chloé", "region": "North"}, {"name": "Dev", "region": "Coast"},`,
-    `  {"name": "Elif", "region": "Coast"}, {"name": "Finn", "region": "Coast"},`,
-    `  {"name": "Grace", "region": "Islands"}, {"name": "Hamza", "region": "Islands"}],`,
-    `"present": ["Amara", "Ben", "Chloé", "Dev", "Elif", "Finn", "Grace"]`,
-  ].join("\n")
-  "\{{orders_for_ties}, {members}, \"motions\": [{motions.join(", ")}]}"
-}
-
-// `votes` is written like "Ben:yes Dev:no".
-fn motion_of(title: Str, kind: Str, votes: Str, other_fields: [Text]) -> Text {
-  ballots =
-    votes.words().map(vote => `{"member": "` + vote.replace(":", `", "vote": "`) + `"}`).join(", ")
-  fields: List<Text> = ["\"title\": \"{title}\", \"kind\": \"{kind}\", \"ballots\": [{ballots}]"]
-  "\{{(fields + other_fields).join(", ")}}"
-}
-
-fn casting_of(chair: Str, vote: Str) -> Text {
-  "\"casting_vote\": \{\"chair\": \"{chair}\", \"vote\": \"{vote}\"}"
+// Hamza is away.
+fn sitting_of_eight(motions: [Text]) -> Text {
+  kinds: List<Text> = [
+    ordinary,
+    kind_of("procedural", share: "at least 1/2"),
+    kind_of("constitutional", share: "at least 2/3"),
+    kind_of("regional", [regional_of("at least 2")]),
+  ]
+  roll =
+    "Amara:North Ben:North Chloé:North Dev:Coast Elif:Coast Finn:Coast Grace:Islands Hamza:Islands"
+  sitting_of(kinds, roll, "Amara Ben Chloé Dev Elif Finn Grace", motions)
 }
 
 const three_each = "Ben:yes Dev:yes Grace:yes Chloé:no Elif:no Finn:no"
 
 fn expect_reports(options: Str, motions: [Text], reports: Text) {
   with_tool(() => {
-    expect run_command(options, input: sitting_of(motions))
+    expect run_command(options, input: sitting_of_eight(motions))
       == CommandResult { exit_code: 0, stdout: reports }
   })
 }
@@ -771,7 +740,7 @@ test "a casting vote that's out of order is set aside, with the reason" with sce
 test "a casting vote that isn't yes or no gets the file refused" with scenarios {
   motion = motion_of("Free buses", "ordinary", three_each, [casting_of("Amara", "abstain")])
   with_tool(() => {
-    expect run_command("", input: sitting_of([motion])) == CommandResult {
+    expect run_command("", input: sitting_of_eight([motion])) == CommandResult {
       exit_code: 1,
       stderr: "carry: \"motions[0].casting_vote.vote\": must be yes or no\n",
     }
@@ -855,9 +824,6 @@ test "a second casting vote in a column gets the sheet refused" with scenarios {
   })
 }
 
-// A regional motion needs every region.
-const orders_for_spellings = "\{{orders_for_ties.replace(`"at least 2"`, `"at least 1/1"`)}}"
-
 test "a holder is found with another apostrophe, or in Greek capitals" with scenarios {
   sheet = [
     "Name,Region,Proxy,Buses (ordinary)\n",
@@ -871,7 +837,7 @@ test "a holder is found with another apostrophe, or in Greek capitals" with scen
     "Chloé,North,,no\n",
     "ONeil,North,,no\n",
   ].join("")
-  with_sheet(sheet, orders_for_spellings, () => {
+  with_sheet(sheet, ordinary_orders, () => {
     result = run_command("orders.json --sheet sheet.csv")
     expect result.exit_code == 0
     expect result.stdout == """
@@ -913,7 +879,8 @@ test "another apostrophe, or Greek capitals, don't split a region" with scenario
     "Gus,Côte d'Or,yes\n",
     "Hal,Côte d\u{2019}Or,no\n",
   ].join("")
-  with_sheet(sheet, orders_for_spellings, () => {
+  orders = orders_of([kind_of("regional", [regional_of("at least 1/1")])])
+  with_sheet(sheet, orders, () => {
     result = run_command("orders.json --sheet sheet.csv --brief")
     expect result.exit_code == 0
     expect result.stdout == """
@@ -945,7 +912,7 @@ test "another apostrophe, or Greek capitals, don't give a member a second vote" 
     "Cy,North,no\n",
     "ΓΙΩΡΓΟΣ O’NEIL,North,yes\n",
   ].join("")
-  with_sheet(sheet, orders_for_spellings, () => {
+  with_sheet(sheet, ordinary_orders, () => {
     expect run_command("orders.json --sheet sheet.csv") == CommandResult {
       exit_code: 1,
       stderr: "carry: A4: ΓΙΩΡΓΟΣ O’NEIL is on the roll twice, here and in A2\n",
@@ -954,18 +921,17 @@ test "another apostrophe, or Greek capitals, don't give a member a second vote" 
 }
 
 test "a ballot with a blank cast_by is the member's own" with scenarios {
-  fields = [
-    `"roll": [{"name": "Ann", "region": "North"}, {"name": "Ben", "region": "North"},`,
-    `  {"name": "Cy", "region": "North"}, {"name": "Di", "region": "North"}],`,
-    `"present": ["Ann", "Ben", "Cy"], "proxies": [{"member": "Di", "holder": "Ann"}],`,
-    `"motions": [{"title": "Buses", "kind": "ordinary", "ballots": [`,
+  motion = [
+    `{"title": "Buses", "kind": "ordinary", "ballots": [`,
     `  {"member": "Ann", "vote": "yes", "cast_by": ""},`,
     `  {"member": "Ben", "vote": "yes", "cast_by": " \u200b"},`,
     `  {"member": "Cy", "vote": "no", "cast_by": null},`,
-    `  {"member": "Di", "vote": "no", "cast_by": ""}]}]`,
+    `  {"member": "Di", "vote": "no", "cast_by": ""}]}`,
   ].join("\n")
+  roll = "Ann:North Ben:North Cy:North Di:North"
+  input = sitting_of([ordinary], roll, "Ann Ben Cy", [motion], [proxies_of("Di:Ann")])
   with_tool(() => {
-    result = run_command("--brief", input: "\{{orders_for_ties}, {fields}}")
+    result = run_command("--brief", input: input)
     expect result.exit_code == 0
     expect result.stdout == """
       CARRIED: Buses (ordinary)
@@ -1006,18 +972,13 @@ test "bare ditto marks get the sheet refused" with scenarios {
 }
 
 test "a reversal says what it starts from, just if there's a casting vote" with scenarios {
-  members = [
-    `"roll": [{"name": "Amara", "region": "North"}, {"name": "Ben", "region": "North"},`,
-    `  {"name": "Cy", "region": "North"}, {"name": "Di", "region": "North"},`,
-    `  {"name": "Ed", "region": "North"}],`,
-    `"present": ["Amara", "Ben", "Cy", "Di", "Ed"]`,
-  ].join("\n")
   motions = [
     motion_of("Buses", "ordinary", "Ben:yes Cy:yes Di:yes Ed:no", [casting_of("Amara", "yes")]),
     motion_of("Lunch", "ordinary", "Ben:yes Cy:yes Di:yes Ed:no", []),
     motion_of("Pizza", "ordinary", "", [`"present": ["Amara"]`, casting_of("Amara", "yes")]),
-  ].join(", ")
-  input = "\{{orders_for_ties}, {members}, \"motions\": [{motions}]}"
+  ]
+  roll = "Amara:North Ben:North Cy:North Di:North Ed:North"
+  input = sitting_of([ordinary], roll, "Amara Ben Cy Di Ed", motions)
   with_tool(() => {
     result = run_command("--brief", input: input)
     expect result.exit_code == 0

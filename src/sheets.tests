@@ -1,19 +1,14 @@
-const orders = [
-  `{"standing_orders": {"ordinary": {`,
-  `   "quorum": {"minimum": "more than 1/2", "counts_proxies": true},`,
-  `   "majority": {"share": "more than 1/2", "base": "yes_and_no"},`,
-  `   "proxies": {"max_held": 1}}}}`,
-].join("\n")
+import ./samples { orders_of, ordinary, ordinary_orders }
 
 // Returns each motion's title, and then each member's stance on it.
 fn stances(lines: [Str]) -> List<Text> {
-  SheetSitting.from_csv(orders, lines.join("\n")).motions.map(motion => match motion {
+  SheetSitting.from_csv(ordinary_orders, lines.join("\n")).motions.map(motion => match motion {
     :ruled(ruled) => "{ruled.title}: {ruled.ruling.seats.map(seat => seat.stance().name).join(" ")}"
     :not_yet_put(title, _) => "{title} isn't put"
   })
 }
 
-fn refusal(lines: [Str], source: Str = orders) -> Text {
+fn refusal(lines: [Str], source: Str = ordinary_orders) -> Text {
   _ = SheetSitting.from_csv(source, lines.join("\n")) catch e { return "{e}" }
   "accepted"
 }
@@ -107,7 +102,7 @@ test "with no Proxy column, nobody has a holder" {
     == "C3: \"yes by proxy\" needs a holder, but the member has none under Proxy"
 }
 
-fn with_field(field: Str) -> Text { "\{{field}, {orders[1..]}" }
+fn with_field(field: Str) -> Text { orders_of([ordinary], [field]) }
 
 test "a mistake in the roll is named by its cell" {
   (line, message) = each(
@@ -127,7 +122,7 @@ test "the regions are those that the JSON lists, or else those that the sheet na
   sheet = "Name,Region\nAnn,north\nBo,Coast"
   listed = with_field(`"regions": ["Coast", "Islands", "North"]`)
   expect SheetSitting.from_csv(listed, sheet).roll.regions == ["Coast", "Islands", "North"]
-  expect SheetSitting.from_csv(orders, sheet).roll.regions == ["north", "Coast"]
+  expect SheetSitting.from_csv(ordinary_orders, sheet).roll.regions == ["north", "Coast"]
   expect SheetSitting.from_csv(
     with_field(`"regions": ["North", "north"]`),
     sheet,
@@ -143,7 +138,12 @@ test "JSON that has what the sheet gives is refused, and the field is named" {
 }
 
 test "any other mistake in the JSON is refused as it is without a sheet" {
-  source = each(with_field(`"regoins": []`), orders.replace("max_held", "max"), orders[..20], "[]")
+  source = each(
+    with_field(`"regoins": []`),
+    ordinary_orders.replace("max_held", "max"),
+    ordinary_orders[..20],
+    "[]",
+  )
   expect SheetSitting.from_csv(source, "Name,Region") fails json.Error { .. }
 }
 
@@ -163,6 +163,6 @@ test "bare ditto marks are refused, in any cells after the names" (dittos: List<
     rows[ditto.member + 1][ditto.column + 1] =
       "{" ".repeat(ditto.spaces_before)}\"{" ".repeat(ditto.spaces_after)}"
     sheet = rows.map(cells => cells.join(separator)).join(ending)
-    expect SheetSitting.from_csv(orders, sheet) fails SheetError { .. }
+    expect SheetSitting.from_csv(ordinary_orders, sheet) fails SheetError { .. }
   }
 }
