@@ -1,31 +1,62 @@
 // These tests run the real main on a simulated machine.
 import json
-import server/scenarios { CommandResult, run_command, write_file }
+import server/scenarios { CommandResult, run_command }
 import ./samples {
   casting_of, example_orders, example_sheet, example_sitting, kind_of, motion_of, orders_of,
   ordinary, ordinary_orders, proxies_of, regional_of, sitting_of,
 }
 
-fn with_tool(scene: fn()) {
-  scenarios.run(main, autostart: false, files: [("sitting.json", example_sitting)], scene)
+// The machine has the example as sitting.json, and `orders` and `sheet` as orders.json and
+// sheet.csv.
+fn run_carry(
+  arguments: Str,
+  input: [u8] = [],
+  orders: [u8] = [],
+  sheet: [u8] = [],
+) -> CommandResult {
+  files = [("sitting.json", example_sitting.bytes), ("orders.json", orders), ("sheet.csv", sheet)]
+  var result: CommandResult? = none
+  scenarios.run(main, autostart: false, files: files, () => {
+    result = run_command(arguments, input)
+  })
+
+  result else panic("the command was run")
+}
+
+fn run_on_json(sitting: [u8], options: Str = "") -> CommandResult {
+  run_carry(options, input: sitting)
+}
+
+fn run_on_sheet(sheet: [u8], orders: [u8] = ordinary_orders, options: Str = "") -> CommandResult {
+  run_carry("orders.json --sheet sheet.csv {options}", orders: orders, sheet: sheet)
+}
+
+// Checks that the command succeeded, with no message.
+fn output_of(result: CommandResult) -> Text {
+  expect result.exit_code == 0 and result.stderr == ""
+  result.stdout
+}
+
+fn refused_with(messages: Text) -> CommandResult {
+  CommandResult { exit_code: 1, stderr: messages }
+}
+
+fn reports_in(output: Str) -> List<Text> {
+  output.split_text("\n{"=".repeat(80)}\n").map(part => "{part}")
 }
 
 test "each motion gets a verdict, from a file or from standard input" with scenarios {
-  with_tool(() => {
-    result = run_command("sitting.json")
-    expect result.exit_code == 0
-    expect result.stdout.starts_with("CARRIED: Free buses")
-    expect result.stdout.contains("\nFAILED: Two-year terms")
-    expect result.stdout.contains("\nWITHOUT QUORUM: Pizza")
-    expect run_command("", input: example_sitting) == result
-  })
+  result = run_carry("sitting.json")
+  expect result.exit_code == 0
+  expect result.stdout.starts_with("CARRIED: Free buses")
+  expect result.stdout.contains("\nFAILED: Two-year terms")
+  expect result.stdout.contains("\nWITHOUT QUORUM: Pizza")
+  expect run_on_json(example_sitting) == result
 }
 
 test "--brief leaves out the roll calls" with scenarios {
-  with_tool(() => {
-    expect run_command("sitting.json").stdout.count("Roll call:") == 3
-    expect run_command("sitting.json --brief").stdout.count("Roll call:") == 0
-  })
+  expect run_carry("sitting.json").stdout.count("Roll call:") == 3
+  expect run_carry("sitting.json --brief").stdout.count("Roll call:") == 0
 }
 
 test "a mistake in the file is named, and nothing is ruled on" with scenarios {
@@ -51,22 +82,15 @@ test "a mistake in the file is named, and nothing is ruled on" with scenarios {
       `"standing_orders.*.majority.share, line 10": must be a share that can be reached, like "more than 1/2" or "at least 2/3"`,
     ),
   )
-  with_tool(() => {
-    expect run_command("", input: example_sitting.replace(old_text, new_text))
-      == CommandResult { exit_code: 1, stderr: "carry: {message}\n" }
-  })
+  expect run_on_json(example_sitting.replace(old_text, new_text))
+    == refused_with("carry: {message}\n")
 }
 
 test "a misspelled region doesn't carry a motion" with scenarios {
-  with_tool(() => {
-    input = example_sitting.replace(`"Ben", "region": "North"`, `"Ben", "region": "Nroth"`)
-    result = run_command("", input: input)
-    expect not result.stdout.contains("CARRIED: Two-year terms")
-    expect result == CommandResult {
-      exit_code: 1,
-      stderr: "carry: Ben's region, \"Nroth\", isn't on the list of regions\n",
-    }
-  })
+  input = example_sitting.replace(`"Ben", "region": "North"`, `"Ben", "region": "Nroth"`)
+  result = run_on_json(input)
+  expect not result.stdout.contains("CARRIED: Two-year terms")
+  expect result == refused_with("carry: Ben's region, \"Nroth\", isn't on the list of regions\n")
 }
 
 test "a report has the regions in the list's order and spelling" with scenarios {
@@ -76,56 +100,49 @@ test "a report has the regions in the list's order and spelling" with scenarios 
     .replace(`"Elif", "region": "Coast"`, `"Elif", "region": "THE COAST"`)
     .replace(`"Finn", "region": "Coast"`, `"Finn", "region": "The\u00a0Coast"`)
     .replace(`"Grace", "region": "Coast"`, `"Grace", "region": "the coast\u200e"`)
-  with_tool(() => {
-    reports = run_command("", input: input).stdout
-    expect reports.split_text("\n{"=".repeat(80)}\n").get(1) == """
-      FAILED: Two-year terms (constitutional)
-      7 yes, 1 no, 1 abstained, 0 not voting, 1 absent
+  expect reports_in(output_of(run_on_json(input)))[1] == """
+    FAILED: Two-year terms (constitutional)
+    7 yes, 1 no, 1 abstained, 0 not voting, 1 absent
 
-      Test      Rule                                   Share              Needed  Had
-      Quorum    at least 2/3 of members in person      2/3 of 10 = 6 2/3       7    8  met
-      Majority  at least 2/3 of votes and abstentions  2/3 of 9 = 6            6    7  met
-      Regions   at least 3 regions                                             3    2  short by 1
+    Test      Rule                                   Share              Needed  Had
+    Quorum    at least 2/3 of members in person      2/3 of 10 = 6 2/3       7    8  met
+    Majority  at least 2/3 of votes and abstentions  2/3 of 9 = 6            6    7  met
+    Regions   at least 3 regions                                             3    2  short by 1
 
-      A region supports it with more than 1/2 of yes and no votes there:
-      Region     Yes  No  Abstained  Not voting  Absent  Share         Needed
-      Islands      1   1          0           0       1  1/2 of 2 = 1       2  short by 1
-      The Coast    2   0          1           0       0  1/2 of 2 = 1       2  met
-      North        4   0          0           0       0  1/2 of 4 = 2       3  met
+    A region supports it with more than 1/2 of yes and no votes there:
+    Region     Yes  No  Abstained  Not voting  Absent  Share         Needed
+    Islands      1   1          0           0       1  1/2 of 2 = 1       2  short by 1
+    The Coast    2   0          1           0       0  1/2 of 2 = 1       2  met
+    North        4   0          0           0       0  1/2 of 4 = 2       3  met
 
-      It would have carried with 1 vote changed to yes, and no fewer. For example:
-        Hamza  Islands  no
-      That would make it 8 yes to 0 no: majority met (had 8, needed 6), regions met (had 3, needed 3).
+    It would have carried with 1 vote changed to yes, and no fewer. For example:
+      Hamza  Islands  no
+    That would make it 8 yes to 0 no: majority met (had 8, needed 6), regions met (had 3, needed 3).
 
-      Roll call:
-        Amara  North      yes
-        Ben    North      yes
-        Chloé  North      yes
-        Dev    North      yes        proxy held by Amara
-        Elif   The Coast  yes
-        Finn   The Coast  yes
-        Grace  The Coast  abstained
-        Hamza  Islands    no
-        Isla   Islands    yes
-        Jun    Islands    absent
+    Roll call:
+      Amara  North      yes
+      Ben    North      yes
+      Chloé  North      yes
+      Dev    North      yes        proxy held by Amara
+      Elif   The Coast  yes
+      Finn   The Coast  yes
+      Grace  The Coast  abstained
+      Hamza  Islands    no
+      Isla   Islands    yes
+      Jun    Islands    absent
 
-      """
-  })
+    """
 }
 
 test "a wrong option is refused, and nothing is ruled on" with scenarios {
-  with_tool(() => {
-    result = run_command("sitting.json --short")
-    expect result.exit_code == 2 and result.stdout == ""
-    expect result.stderr.contains("--short")
-  })
+  result = run_carry("sitting.json --short")
+  expect result.exit_code == 2 and result.stdout == ""
+  expect result.stderr.contains("--short")
 }
 
 test "a missing file is reported" with scenarios {
-  with_tool(() => {
-    expect run_command("x")
-      == CommandResult { exit_code: 2, stderr: "carry: \"x\": no such file or folder\n" }
-  })
+  expect run_carry("x")
+    == CommandResult { exit_code: 2, stderr: "carry: \"x\": no such file or folder\n" }
 }
 
 test "a damaged file is refused or ruled on, and never crashes" (position: u16, new_byte: u8?) {
@@ -159,46 +176,26 @@ test "no typo in one of the example's regions changes a ruling" (
   expect sitting.motions == Sitting.from_json(example_sitting).motions
 }
 
-fn with_sheet(sheet: [u8], orders: [u8], scene: fn()) {
-  with_tool(() => {
-    write_file("orders.json", orders)
-    write_file("sheet.csv", sheet)
-    scene()
-  })
-}
-
-fn reports_in(output: Str) -> List<Text> {
-  output.split_text("\n{"=".repeat(80)}\n").map(part => "{part}")
-}
-
 test "the example sheet is reported as the example sitting is" with scenarios {
   option = each("", "--brief")
-  with_sheet(example_sheet, example_orders, () => {
-    result = run_command("orders.json --sheet sheet.csv {option}")
-    expect result.exit_code == 0 and result.stderr == ""
-    expect run_command("--sheet sheet.csv {option}", input: example_orders) == result
+  result = run_on_sheet(example_sheet, example_orders, option)
+  expect run_carry("--sheet sheet.csv {option}", input: example_orders, sheet: example_sheet)
+    == result
 
-    reports = reports_in(result.stdout)
-    expect reports.size == 3
-    expect reports[1] == reports_in(run_command("sitting.json {option}").stdout)[1]
-    expect reports[2] == "NOT YET PUT: Pizza at every sitting (ordinary)\n"
-  })
+  reports = reports_in(output_of(result))
+  expect reports.size == 3
+  expect reports[1] == reports_in(run_carry("sitting.json {option}").stdout)[1]
+  expect reports[2] == "NOT YET PUT: Pizza at every sitting (ordinary)\n"
 }
 
 test "a sheet that can't be opened is reported" with scenarios {
-  with_tool(() => {
-    expect run_command("--sheet x", input: example_orders)
-      == CommandResult { exit_code: 2, stderr: "carry: \"x\": no such file or folder\n" }
-  })
+  expect run_carry("--sheet x", input: example_orders)
+    == CommandResult { exit_code: 2, stderr: "carry: \"x\": no such file or folder\n" }
 }
 
 test "a sheet that isn't UTF-8 is refused, with advice" with scenarios {
-  with_sheet(concat(["Name,Region\nChlo", [0xe9], ",North\n"]), example_orders, () => {
-    expect run_command("orders.json --sheet sheet.csv") == CommandResult {
-      exit_code: 1,
-      stderr: "carry: A2: the text isn't UTF-8. Save the sheet as \"CSV UTF-8\"\n",
-    }
-  })
+  expect run_on_sheet(concat(["Name,Region\nChlo", [0xe9], ",North\n"]), example_orders)
+    == refused_with("carry: A2: the text isn't UTF-8. Save the sheet as \"CSV UTF-8\"\n")
 }
 
 // Each # is where the forgery goes.
@@ -218,13 +215,11 @@ test "no cell can forge a line of a report or a message" with scenarios {
     .map(line => line.split(',').map(cell => "\"{cell.replace("#", forged)}\"").join(","))
     .join("\n")
   orders = example_orders.replace(`"Coast"`, json.quote(forged))
-  with_sheet(filled, if exit_code == 0 { orders } else { example_orders }, () => {
-    result = run_command("orders.json --sheet sheet.csv")
-    printed = result.stdout + result.stderr
-    expect result.exit_code == u8(exit_code) and printed.contains("FORGED")
-    expect not printed.lines().any(line => line.trim().starts_with("FORGED"))
-    expect not printed.chars.any(char => char != '\n' and char.is_unsafe_to_print())
-  })
+  result = run_on_sheet(filled, if exit_code == 0 { orders } else { example_orders })
+  printed = result.stdout + result.stderr
+  expect result.exit_code == u8(exit_code) and printed.contains("FORGED")
+  expect not printed.lines().any(line => line.trim().starts_with("FORGED"))
+  expect not printed.chars.any(char => char != '\n' and char.is_unsafe_to_print())
 }
 
 test "a sheet gets a full report for each motion" with scenarios {
@@ -241,89 +236,85 @@ test "a sheet gets a full report for each motion" with scenarios {
     "Isla,Islands,,yes,yes,\n",
     "Jun,Islands,,absent,,\n",
   ].join("")
-  with_sheet(sheet, example_orders, () => {
-    result = run_command("orders.json --sheet sheet.csv")
-    expect result.exit_code == 0
-    expect result.stdout == """
-      CARRIED: Free buses for under-18s (ordinary)
-      5 yes, 2 no, 1 abstained, 1 not voting, 1 absent
+  expect output_of(run_on_sheet(sheet, example_orders)) == """
+    CARRIED: Free buses for under-18s (ordinary)
+    5 yes, 2 no, 1 abstained, 1 not voting, 1 absent
 
-      Test      Rule                                            Share             Needed  Had
-      Quorum    more than 1/2 of members in person or by proxy  1/2 of 10 = 5          6    9  met
-      Majority  more than 1/2 of yes and no votes               1/2 of 7 = 3 1/2       4    5  met
+    Test      Rule                                            Share             Needed  Had
+    Quorum    more than 1/2 of members in person or by proxy  1/2 of 10 = 5          6    9  met
+    Majority  more than 1/2 of yes and no votes               1/2 of 7 = 3 1/2       4    5  met
 
-      It would have failed with 2 votes changed to no, and no fewer. For example:
-        Amara  North  yes
-        Dev    North  yes  proxy held by Amara
-      That would make it 3 yes to 4 no: majority short by 1 (had 3, needed 4).
+    It would have failed with 2 votes changed to no, and no fewer. For example:
+      Amara  North  yes
+      Dev    North  yes  proxy held by Amara
+    That would make it 3 yes to 4 no: majority short by 1 (had 3, needed 4).
 
-      Roll call:
-        Amara  North    yes
-        Ben    North    no
-        Chloé  North    abstained
-        Dev    North    yes         proxy held by Amara
-        Elif   Coast    yes
-        Finn   Coast    no
-        Grace  Coast    not voting
-        Hamza  Islands  yes
-        Isla   Islands  yes
-        Jun    Islands  absent
+    Roll call:
+      Amara  North    yes
+      Ben    North    no
+      Chloé  North    abstained
+      Dev    North    yes         proxy held by Amara
+      Elif   Coast    yes
+      Finn   Coast    no
+      Grace  Coast    not voting
+      Hamza  Islands  yes
+      Isla   Islands  yes
+      Jun    Islands  absent
 
-      ================================================================================
-      FAILED: Two-year terms (constitutional)
-      7 yes, 1 no, 1 abstained, 0 not voting, 1 absent
+    ================================================================================
+    FAILED: Two-year terms (constitutional)
+    7 yes, 1 no, 1 abstained, 0 not voting, 1 absent
 
-      Test      Rule                                   Share              Needed  Had
-      Quorum    at least 2/3 of members in person      2/3 of 10 = 6 2/3       7    8  met
-      Majority  at least 2/3 of votes and abstentions  2/3 of 9 = 6            6    7  met
-      Regions   at least 3 regions                                             3    2  short by 1
+    Test      Rule                                   Share              Needed  Had
+    Quorum    at least 2/3 of members in person      2/3 of 10 = 6 2/3       7    8  met
+    Majority  at least 2/3 of votes and abstentions  2/3 of 9 = 6            6    7  met
+    Regions   at least 3 regions                                             3    2  short by 1
 
-      A region supports it with more than 1/2 of yes and no votes there:
-      Region   Yes  No  Abstained  Not voting  Absent  Share         Needed
-      North      4   0          0           0       0  1/2 of 4 = 2       3  met
-      Coast      2   0          1           0       0  1/2 of 2 = 1       2  met
-      Islands    1   1          0           0       1  1/2 of 2 = 1       2  short by 1
+    A region supports it with more than 1/2 of yes and no votes there:
+    Region   Yes  No  Abstained  Not voting  Absent  Share         Needed
+    North      4   0          0           0       0  1/2 of 4 = 2       3  met
+    Coast      2   0          1           0       0  1/2 of 2 = 1       2  met
+    Islands    1   1          0           0       1  1/2 of 2 = 1       2  short by 1
 
-      It would have carried with 1 vote changed to yes, and no fewer. For example:
-        Hamza  Islands  no
-      That would make it 8 yes to 0 no: majority met (had 8, needed 6), regions met (had 3, needed 3).
+    It would have carried with 1 vote changed to yes, and no fewer. For example:
+      Hamza  Islands  no
+    That would make it 8 yes to 0 no: majority met (had 8, needed 6), regions met (had 3, needed 3).
 
-      Roll call:
-        Amara  North    yes
-        Ben    North    yes
-        Chloé  North    yes
-        Dev    North    yes        proxy held by Amara
-        Elif   Coast    yes
-        Finn   Coast    yes
-        Grace  Coast    abstained
-        Hamza  Islands  no
-        Isla   Islands  yes
-        Jun    Islands  absent
+    Roll call:
+      Amara  North    yes
+      Ben    North    yes
+      Chloé  North    yes
+      Dev    North    yes        proxy held by Amara
+      Elif   Coast    yes
+      Finn   Coast    yes
+      Grace  Coast    abstained
+      Hamza  Islands  no
+      Isla   Islands  yes
+      Jun    Islands  absent
 
-      ================================================================================
-      WITHOUT QUORUM: Pizza at every sitting (ordinary)
-      4 yes, 0 no, 0 abstained, 0 not voting, 6 absent
+    ================================================================================
+    WITHOUT QUORUM: Pizza at every sitting (ordinary)
+    4 yes, 0 no, 0 abstained, 0 not voting, 6 absent
 
-      Test      Rule                                            Share          Needed  Had
-      Quorum    more than 1/2 of members in person or by proxy  1/2 of 10 = 5       6    4  short by 2
-      Majority  more than 1/2 of yes and no votes               1/2 of 4 = 2        3    4  met
+    Test      Rule                                            Share          Needed  Had
+    Quorum    more than 1/2 of members in person or by proxy  1/2 of 10 = 5       6    4  short by 2
+    Majority  more than 1/2 of yes and no votes               1/2 of 4 = 2        3    4  met
 
-      No change of votes would carry it. A quorum needed 2 more members in person or by proxy.
+    No change of votes would carry it. A quorum needed 2 more members in person or by proxy.
 
-      Roll call:
-        Amara  North    yes
-        Ben    North    yes
-        Chloé  North    absent
-        Dev    North    yes     proxy held by Amara
-        Elif   Coast    absent
-        Finn   Coast    yes
-        Grace  Coast    absent
-        Hamza  Islands  absent
-        Isla   Islands  absent
-        Jun    Islands  absent
+    Roll call:
+      Amara  North    yes
+      Ben    North    yes
+      Chloé  North    absent
+      Dev    North    yes     proxy held by Amara
+      Elif   Coast    absent
+      Finn   Coast    yes
+      Grace  Coast    absent
+      Hamza  Islands  absent
+      Isla   Islands  absent
+      Jun    Islands  absent
 
-      """
-  })
+    """
 }
 
 test "a sheet is read however the spreadsheet saved it" with scenarios {
@@ -338,29 +329,25 @@ test "a sheet is read however the spreadsheet saved it" with scenarios {
     "Dee;yes;Present\u{200b};Coast;;\r\n",
     "\r\n",
   ].join("")
-  with_sheet(sheet, ordinary_orders, () => {
-    result = run_command("orders.json --sheet sheet.csv")
-    expect result.exit_code == 0
-    expect result.stdout == """
-      CARRIED: Buses, trams (and ferries) (ordinary)
-      2 yes, 1 no, 0 abstained, 1 not voting, 0 absent
+  expect output_of(run_on_sheet(sheet)) == """
+    CARRIED: Buses, trams (and ferries) (ordinary)
+    2 yes, 1 no, 0 abstained, 1 not voting, 0 absent
 
-      Test      Rule                                            Share             Needed  Had
-      Quorum    more than 1/2 of members in person or by proxy  1/2 of 4 = 2           3    4  met
-      Majority  more than 1/2 of yes and no votes               1/2 of 3 = 1 1/2       2    2  met
+    Test      Rule                                            Share             Needed  Had
+    Quorum    more than 1/2 of members in person or by proxy  1/2 of 4 = 2           3    4  met
+    Majority  more than 1/2 of yes and no votes               1/2 of 3 = 1 1/2       2    2  met
 
-      It would have failed with 1 vote changed to no, and no fewer. For example:
-        Okafor; Ann  North  yes
-      That would make it 1 yes to 2 no: majority short by 1 (had 1, needed 2).
+    It would have failed with 1 vote changed to no, and no fewer. For example:
+      Okafor; Ann  North  yes
+    That would make it 1 yes to 2 no: majority short by 1 (had 1, needed 2).
 
-      Roll call:
-        Okafor; Ann  North  yes
-        Bo           North  no
-        Cy           Coast  yes         proxy held by Bo
-        Dee          Coast  not voting
+    Roll call:
+      Okafor; Ann  North  yes
+      Bo           North  no
+      Cy           Coast  yes         proxy held by Bo
+      Dee          Coast  not voting
 
-      """
-  })
+    """
 }
 
 test "each motion's proxies are checked in the order of the rows" with scenarios {
@@ -372,55 +359,51 @@ test "each motion's proxies are checked in the order of the rows" with scenarios
     "Cy,North,Ann,yes by proxy,yes,present by proxy\n",
     "Ed,North,Bo,present by proxy,present by proxy,\n",
   ].join("")
-  with_sheet(sheet, ordinary_orders, () => {
-    result = run_command("orders.json --sheet sheet.csv --brief")
-    expect result.exit_code == 0
-    expect result.stdout == """
-      FAILED: First (ordinary)
-      1 yes, 2 no, 0 abstained, 1 not voting, 1 absent
+  expect output_of(run_on_sheet(sheet, options: "--brief")) == """
+    FAILED: First (ordinary)
+    1 yes, 2 no, 0 abstained, 1 not voting, 1 absent
 
-      Test      Rule                                            Share             Needed  Had
-      Quorum    more than 1/2 of members in person or by proxy  1/2 of 5 = 2 1/2       3    4  met
-      Majority  more than 1/2 of yes and no votes               1/2 of 3 = 1 1/2       2    1  short by 1
+    Test      Rule                                            Share             Needed  Had
+    Quorum    more than 1/2 of members in person or by proxy  1/2 of 5 = 2 1/2       3    4  met
+    Majority  more than 1/2 of yes and no votes               1/2 of 3 = 1 1/2       2    1  short by 1
 
-      It would have carried with 1 vote changed to yes, and no fewer. For example:
-        Bo  North  no
-      That would make it 2 yes to 1 no: majority met (had 2, needed 2).
+    It would have carried with 1 vote changed to yes, and no fewer. For example:
+      Bo  North  no
+    That would make it 2 yes to 1 no: majority met (had 2, needed 2).
 
-      Set aside:
-        proxy from Cy to Ann             the holder already has as many proxies as are allowed
-        ballot of Cy (yes, cast by Ann)  whoever cast it holds no valid proxy for the member
+    Set aside:
+      proxy from Cy to Ann             the holder already has as many proxies as are allowed
+      ballot of Cy (yes, cast by Ann)  whoever cast it holds no valid proxy for the member
 
-      ================================================================================
-      CARRIED: Second (ordinary)
-      2 yes, 0 no, 0 abstained, 1 not voting, 2 absent
+    ================================================================================
+    CARRIED: Second (ordinary)
+    2 yes, 0 no, 0 abstained, 1 not voting, 2 absent
 
-      Test      Rule                                            Share             Needed  Had
-      Quorum    more than 1/2 of members in person or by proxy  1/2 of 5 = 2 1/2       3    3  met
-      Majority  more than 1/2 of yes and no votes               1/2 of 2 = 1           2    2  met
+    Test      Rule                                            Share             Needed  Had
+    Quorum    more than 1/2 of members in person or by proxy  1/2 of 5 = 2 1/2       3    3  met
+    Majority  more than 1/2 of yes and no votes               1/2 of 2 = 1           2    2  met
 
-      It would have failed with 1 vote changed to no, and no fewer. For example:
-        Bo  North  yes
-      That would make it 1 yes to 1 no: majority short by 1 (had 1, needed 2).
+    It would have failed with 1 vote changed to no, and no fewer. For example:
+      Bo  North  yes
+    That would make it 1 yes to 1 no: majority short by 1 (had 1, needed 2).
 
-      Set aside:
-        proxy from Di to Ann            the holder isn't present in person
-        ballot of Di (no, cast by Ann)  whoever cast it holds no valid proxy for the member
+    Set aside:
+      proxy from Di to Ann            the holder isn't present in person
+      ballot of Di (no, cast by Ann)  whoever cast it holds no valid proxy for the member
 
-      ================================================================================
-      FAILED: Third (ordinary)
-      1 yes, 1 no, 0 abstained, 1 not voting, 2 absent
+    ================================================================================
+    FAILED: Third (ordinary)
+    1 yes, 1 no, 0 abstained, 1 not voting, 2 absent
 
-      Test      Rule                                            Share             Needed  Had
-      Quorum    more than 1/2 of members in person or by proxy  1/2 of 5 = 2 1/2       3    3  met
-      Majority  more than 1/2 of yes and no votes               1/2 of 2 = 1           2    1  short by 1
+    Test      Rule                                            Share             Needed  Had
+    Quorum    more than 1/2 of members in person or by proxy  1/2 of 5 = 2 1/2       3    3  met
+    Majority  more than 1/2 of yes and no votes               1/2 of 2 = 1           2    1  short by 1
 
-      It would have carried with 1 vote changed to yes, and no fewer. For example:
-        Ann  North  no
-      That would make it 2 yes to 0 no: majority met (had 2, needed 2).
+    It would have carried with 1 vote changed to yes, and no fewer. For example:
+      Ann  North  no
+    That would make it 2 yes to 0 no: majority met (had 2, needed 2).
 
-      """
-  })
+    """
 }
 
 test "motions may share a heading, and one with nobody there isn't yet put" with scenarios {
@@ -430,10 +413,8 @@ test "motions may share a heading, and one with nobody there isn't yet put" with
     "Bo\tNorth\tno\tyes\t \t\n",
     "Cy\tNorth\t\tno\t\t\n",
   ].join("")
-  with_sheet(sheet, ordinary_orders, () => {
-    result = run_command("--sheet sheet.csv --brief", input: ordinary_orders)
-    expect result.exit_code == 0
-    expect result.stdout == """
+  expect output_of(run_carry("--sheet sheet.csv --brief", input: ordinary_orders, sheet: sheet))
+    == """
       FAILED: Late buses (ordinary)
       1 yes, 1 no, 0 abstained, 0 not voting, 1 absent
 
@@ -464,7 +445,6 @@ test "motions may share a heading, and one with nobody there isn't yet put" with
       NOT YET PUT: Closing (ordinary)
 
       """
-  })
 }
 
 test "a mistake in a sheet or its JSON is named, and nothing is ruled on" with scenarios {
@@ -491,10 +471,7 @@ test "a mistake in a sheet or its JSON is named, and nothing is ruled on" with s
       "carry: with a sheet, the JSON can't have \"motions\"\n",
     ),
   )
-  with_sheet(sheet, orders, () => {
-    expect run_command("orders.json --sheet sheet.csv")
-      == CommandResult { exit_code: 1, stderr: messages }
-  })
+  expect run_on_sheet(sheet, orders) == refused_with(messages)
 }
 
 test "a damaged sheet is refused or ruled on, and never crashes" (position: u16, new_byte: u8?) {
@@ -522,16 +499,9 @@ fn sitting_of_eight(motions: [Text]) -> Text {
 
 const three_each = "Ben:yes Dev:yes Grace:yes Chloé:no Elif:no Finn:no"
 
-fn expect_reports(options: Str, motions: [Text], reports: Text) {
-  with_tool(() => {
-    expect run_command(options, input: sitting_of_eight(motions))
-      == CommandResult { exit_code: 0, stdout: reports }
-  })
-}
-
 test "a casting vote breaks a tie, and every part of the report includes it" with scenarios {
   motion = motion_of("Free buses", "ordinary", three_each, [casting_of(" AMARA", "yes")])
-  reports = """
+  expect output_of(run_on_json(sitting_of_eight([motion]))) == """
     CARRIED: Free buses (ordinary)
     4 yes, 3 no, 0 abstained, 0 not voting, 1 absent
     Tied at 3 each. Amara gave the casting vote: yes.
@@ -556,7 +526,6 @@ test "a casting vote breaks a tie, and every part of the report includes it" wit
       Hamza  Islands  absent
 
     """
-  expect_reports("", [motion], reports)
 }
 
 test "after a casting vote, the usual tests decide" with scenarios {
@@ -565,7 +534,7 @@ test "after a casting vote, the usual tests decide" with scenarios {
     motion_of("Adjourn, with no casting vote", "procedural", three_each, []),
     motion_of("Two-year terms", "constitutional", three_each, [casting_of("Amara", "yes")]),
   ]
-  reports = """
+  expect output_of(run_on_json(sitting_of_eight(motions), options: "--brief")) == """
     FAILED: Adjourn (procedural)
     3 yes, 4 no, 0 abstained, 0 not voting, 1 absent
     Tied at 3 each. Amara gave the casting vote: no.
@@ -606,12 +575,11 @@ test "after a casting vote, the usual tests decide" with scenarios {
     This starts from the votes as counted, and doesn't ask again whether there's a tie.
 
     """
-  expect_reports("--brief", motions, reports)
 }
 
 test "a casting vote counts in the chair's region" with scenarios {
   motion = motion_of("Move the sitting north", "regional", three_each, [casting_of("Amara", "yes")])
-  reports = """
+  expect output_of(run_on_json(sitting_of_eight([motion]), options: "--brief")) == """
     CARRIED: Move the sitting north (regional)
     4 yes, 3 no, 0 abstained, 0 not voting, 1 absent
     Tied at 3 each. Amara gave the casting vote: yes.
@@ -633,13 +601,12 @@ test "a casting vote counts in the chair's region" with scenarios {
     This starts from the votes as counted, and doesn't ask again whether there's a tie.
 
     """
-  expect_reports("--brief", [motion], reports)
 }
 
 test "a vote with no yes and no no is tied" with scenarios {
   votes = "Ben:abstain Chloé:abstain Dev:abstain Elif:abstain"
   motion = motion_of("Pizza", "ordinary", votes, [casting_of("Grace", "yes")])
-  reports = """
+  expect output_of(run_on_json(sitting_of_eight([motion]), options: "--brief")) == """
     CARRIED: Pizza (ordinary)
     1 yes, 0 no, 4 abstained, 2 not voting, 1 absent
     Tied at 0 each. Grace gave the casting vote: yes.
@@ -654,7 +621,6 @@ test "a vote with no yes and no no is tied" with scenarios {
     This starts from the votes as counted, and doesn't ask again whether there's a tie.
 
     """
-  expect_reports("--brief", [motion], reports)
 }
 
 test "a casting vote that's out of order is set aside, with the reason" with scenarios {
@@ -671,7 +637,7 @@ test "a casting vote that's out of order is set aside, with the reason" with sce
       casting_of("Amara", "no"),
     ]),
   ]
-  reports = """
+  expect output_of(run_on_json(sitting_of_eight(motions), options: "--brief")) == """
     CARRIED: A stranger in the chair (ordinary)
     3 yes, 2 no, 0 abstained, 2 not voting, 1 absent
 
@@ -734,17 +700,12 @@ test "a casting vote that's out of order is set aside, with the reason" with sce
       casting vote of Amara (no)  the vote wasn't tied
 
     """
-  expect_reports("--brief", motions, reports)
 }
 
 test "a casting vote that isn't yes or no gets the file refused" with scenarios {
   motion = motion_of("Free buses", "ordinary", three_each, [casting_of("Amara", "abstain")])
-  with_tool(() => {
-    expect run_command("", input: sitting_of_eight([motion])) == CommandResult {
-      exit_code: 1,
-      stderr: "carry: \"motions[0].casting_vote.vote\": must be yes or no\n",
-    }
-  })
+  expect run_on_json(sitting_of_eight([motion]))
+    == refused_with("carry: \"motions[0].casting_vote.vote\": must be yes or no\n")
 }
 
 test "each of a sheet's motions may have a casting vote" with scenarios {
@@ -757,55 +718,51 @@ test "each of a sheet's motions may have a casting vote" with scenarios {
     "Elif,Coast,,no,yes\n",
     "Finn,Coast,,abstain,no\n",
   ].join("")
-  with_sheet(sheet, ordinary_orders, () => {
-    result = run_command("orders.json --sheet sheet.csv")
-    expect result.exit_code == 0
-    expect result.stdout == """
-      CARRIED: Free buses (ordinary)
-      3 yes, 2 no, 1 abstained, 0 not voting, 0 absent
-      Tied at 2 each. Amara gave the casting vote: yes.
+  expect output_of(run_on_sheet(sheet)) == """
+    CARRIED: Free buses (ordinary)
+    3 yes, 2 no, 1 abstained, 0 not voting, 0 absent
+    Tied at 2 each. Amara gave the casting vote: yes.
 
-      Test      Rule                                            Share             Needed  Had
-      Quorum    more than 1/2 of members in person or by proxy  1/2 of 6 = 3           4    6  met
-      Majority  more than 1/2 of yes and no votes               1/2 of 5 = 2 1/2       3    3  met
+    Test      Rule                                            Share             Needed  Had
+    Quorum    more than 1/2 of members in person or by proxy  1/2 of 6 = 3           4    6  met
+    Majority  more than 1/2 of yes and no votes               1/2 of 5 = 2 1/2       3    3  met
 
-      It would have failed with 1 vote changed to no, and no fewer. For example:
-        Amara  North  yes
-      That would make it 2 yes to 3 no: majority short by 1 (had 2, needed 3).
-      This starts from the votes as counted, and doesn't ask again whether there's a tie.
+    It would have failed with 1 vote changed to no, and no fewer. For example:
+      Amara  North  yes
+    That would make it 2 yes to 3 no: majority short by 1 (had 2, needed 3).
+    This starts from the votes as counted, and doesn't ask again whether there's a tie.
 
-      Roll call:
-        Amara  North  yes
-        Ben    North  no         proxy held by Amara
-        Chloé  North  yes
-        Dev    Coast  yes
-        Elif   Coast  no
-        Finn   Coast  abstained
+    Roll call:
+      Amara  North  yes
+      Ben    North  no         proxy held by Amara
+      Chloé  North  yes
+      Dev    Coast  yes
+      Elif   Coast  no
+      Finn   Coast  abstained
 
-      ================================================================================
-      FAILED: Longer lunch (ordinary)
-      2 yes, 3 no, 0 abstained, 0 not voting, 1 absent
-      Tied at 2 each. Dev gave the casting vote: no.
+    ================================================================================
+    FAILED: Longer lunch (ordinary)
+    2 yes, 3 no, 0 abstained, 0 not voting, 1 absent
+    Tied at 2 each. Dev gave the casting vote: no.
 
-      Test      Rule                                            Share             Needed  Had
-      Quorum    more than 1/2 of members in person or by proxy  1/2 of 6 = 3           4    5  met
-      Majority  more than 1/2 of yes and no votes               1/2 of 5 = 2 1/2       3    2  short by 1
+    Test      Rule                                            Share             Needed  Had
+    Quorum    more than 1/2 of members in person or by proxy  1/2 of 6 = 3           4    5  met
+    Majority  more than 1/2 of yes and no votes               1/2 of 5 = 2 1/2       3    2  short by 1
 
-      It would have carried with 1 vote changed to yes, and no fewer. For example:
-        Amara  North  no
-      That would make it 3 yes to 2 no: majority met (had 3, needed 3).
-      This starts from the votes as counted, and doesn't ask again whether there's a tie.
+    It would have carried with 1 vote changed to yes, and no fewer. For example:
+      Amara  North  no
+    That would make it 3 yes to 2 no: majority met (had 3, needed 3).
+    This starts from the votes as counted, and doesn't ask again whether there's a tie.
 
-      Roll call:
-        Amara  North  no
-        Ben    North  absent
-        Chloé  North  yes
-        Dev    Coast  no
-        Elif   Coast  yes
-        Finn   Coast  no
+    Roll call:
+      Amara  North  no
+      Ben    North  absent
+      Chloé  North  yes
+      Dev    Coast  no
+      Elif   Coast  yes
+      Finn   Coast  no
 
-      """
-  })
+    """
 }
 
 test "a second casting vote in a column gets the sheet refused" with scenarios {
@@ -816,12 +773,8 @@ test "a second casting vote in a column gets the sheet refused" with scenarios {
     "Chloé,North,no\n",
     "Dev,Coast,casting no\n",
   ].join("")
-  with_sheet(sheet, ordinary_orders, () => {
-    expect run_command("orders.json --sheet sheet.csv") == CommandResult {
-      exit_code: 1,
-      stderr: "carry: C5: the motion already has a casting vote, in C2\n",
-    }
-  })
+  expect run_on_sheet(sheet)
+    == refused_with("carry: C5: the motion already has a casting vote, in C2\n")
 }
 
 test "a holder is found with another apostrophe, or in Greek capitals" with scenarios {
@@ -837,34 +790,30 @@ test "a holder is found with another apostrophe, or in Greek capitals" with scen
     "Chloé,North,,no\n",
     "ONeil,North,,no\n",
   ].join("")
-  with_sheet(sheet, ordinary_orders, () => {
-    result = run_command("orders.json --sheet sheet.csv")
-    expect result.exit_code == 0
-    expect result.stdout == """
-      CARRIED: Buses (ordinary)
-      5 yes, 4 no, 0 abstained, 0 not voting, 0 absent
+  expect output_of(run_on_sheet(sheet)) == """
+    CARRIED: Buses (ordinary)
+    5 yes, 4 no, 0 abstained, 0 not voting, 0 absent
 
-      Test      Rule                                            Share             Needed  Had
-      Quorum    more than 1/2 of members in person or by proxy  1/2 of 9 = 4 1/2       5    9  met
-      Majority  more than 1/2 of yes and no votes               1/2 of 9 = 4 1/2       5    5  met
+    Test      Rule                                            Share             Needed  Had
+    Quorum    more than 1/2 of members in person or by proxy  1/2 of 9 = 4 1/2       5    9  met
+    Majority  more than 1/2 of yes and no votes               1/2 of 9 = 4 1/2       5    5  met
 
-      It would have failed with 1 vote changed to no, and no fewer. For example:
-        O'Neil  North  yes
-      That would make it 4 yes to 5 no: majority short by 1 (had 4, needed 5).
+    It would have failed with 1 vote changed to no, and no fewer. For example:
+      O'Neil  North  yes
+    That would make it 4 yes to 5 no: majority short by 1 (had 4, needed 5).
 
-      Roll call:
-        O'Neil   North  yes
-        Ben      North  yes  proxy held by O'Neil
-        Γιώργος  North  yes
-        Cy       North  yes  proxy held by Γιώργος
-        Μάιρα    North  no
-        Di       North  yes  proxy held by Μάιρα
-        Chloe    North  no
-        Chloé    North  no
-        ONeil    North  no
+    Roll call:
+      O'Neil   North  yes
+      Ben      North  yes  proxy held by O'Neil
+      Γιώργος  North  yes
+      Cy       North  yes  proxy held by Γιώργος
+      Μάιρα    North  no
+      Di       North  yes  proxy held by Μάιρα
+      Chloe    North  no
+      Chloé    North  no
+      ONeil    North  no
 
-      """
-  })
+    """
 }
 
 test "another apostrophe, or Greek capitals, don't split a region" with scenarios {
@@ -880,29 +829,25 @@ test "another apostrophe, or Greek capitals, don't split a region" with scenario
     "Hal,Côte d\u{2019}Or,no\n",
   ].join("")
   orders = orders_of([kind_of("regional", [regional_of("at least 1/1")])])
-  with_sheet(sheet, orders, () => {
-    result = run_command("orders.json --sheet sheet.csv --brief")
-    expect result.exit_code == 0
-    expect result.stdout == """
-      CARRIED: Terms (regional)
-      6 yes, 2 no, 0 abstained, 0 not voting, 0 absent
+  expect output_of(run_on_sheet(sheet, orders, options: "--brief")) == """
+    CARRIED: Terms (regional)
+    6 yes, 2 no, 0 abstained, 0 not voting, 0 absent
 
-      Test      Rule                                            Share         Needed  Had
-      Quorum    more than 1/2 of members in person or by proxy  1/2 of 8 = 4       5    8  met
-      Majority  more than 1/2 of yes and no votes               1/2 of 8 = 4       5    6  met
-      Regions   at least 1/1 of regions                         1/1 of 2 = 2       2    2  met
+    Test      Rule                                            Share         Needed  Had
+    Quorum    more than 1/2 of members in person or by proxy  1/2 of 8 = 4       5    8  met
+    Majority  more than 1/2 of yes and no votes               1/2 of 8 = 4       5    6  met
+    Regions   at least 1/1 of regions                         1/1 of 2 = 2       2    2  met
 
-      A region supports it with more than 1/2 of yes and no votes there:
-      Region     Yes  No  Abstained  Not voting  Absent  Share             Needed
-      Αττική       2   1          0           0       0  1/2 of 3 = 1 1/2       2  met
-      Côte d'Or    4   1          0           0       0  1/2 of 5 = 2 1/2       3  met
+    A region supports it with more than 1/2 of yes and no votes there:
+    Region     Yes  No  Abstained  Not voting  Absent  Share             Needed
+    Αττική       2   1          0           0       0  1/2 of 3 = 1 1/2       2  met
+    Côte d'Or    4   1          0           0       0  1/2 of 5 = 2 1/2       3  met
 
-      It would have failed with 1 vote changed to no, and no fewer. For example:
-        Ann  Αττική  yes
-      That would make it 5 yes to 3 no: majority met (had 5, needed 5), regions short by 1 (had 1, needed 2).
+    It would have failed with 1 vote changed to no, and no fewer. For example:
+      Ann  Αττική  yes
+    That would make it 5 yes to 3 no: majority met (had 5, needed 5), regions short by 1 (had 1, needed 2).
 
-      """
-  })
+    """
 }
 
 test "another apostrophe, or Greek capitals, don't give a member a second vote" with scenarios {
@@ -912,12 +857,8 @@ test "another apostrophe, or Greek capitals, don't give a member a second vote" 
     "Cy,North,no\n",
     "ΓΙΩΡΓΟΣ O’NEIL,North,yes\n",
   ].join("")
-  with_sheet(sheet, ordinary_orders, () => {
-    expect run_command("orders.json --sheet sheet.csv") == CommandResult {
-      exit_code: 1,
-      stderr: "carry: A4: ΓΙΩΡΓΟΣ O’NEIL is on the roll twice, here and in A2\n",
-    }
-  })
+  expect run_on_sheet(sheet)
+    == refused_with("carry: A4: ΓΙΩΡΓΟΣ O’NEIL is on the roll twice, here and in A2\n")
 }
 
 test "a ballot with a blank cast_by is the member's own" with scenarios {
@@ -930,26 +871,22 @@ test "a ballot with a blank cast_by is the member's own" with scenarios {
   ].join("\n")
   roll = "Ann:North Ben:North Cy:North Di:North"
   input = sitting_of([ordinary], roll, "Ann Ben Cy", [motion], [proxies_of("Di:Ann")])
-  with_tool(() => {
-    result = run_command("--brief", input: input)
-    expect result.exit_code == 0
-    expect result.stdout == """
-      CARRIED: Buses (ordinary)
-      2 yes, 1 no, 0 abstained, 1 not voting, 0 absent
+  expect output_of(run_on_json(input, options: "--brief")) == """
+    CARRIED: Buses (ordinary)
+    2 yes, 1 no, 0 abstained, 1 not voting, 0 absent
 
-      Test      Rule                                            Share             Needed  Had
-      Quorum    more than 1/2 of members in person or by proxy  1/2 of 4 = 2           3    4  met
-      Majority  more than 1/2 of yes and no votes               1/2 of 3 = 1 1/2       2    2  met
+    Test      Rule                                            Share             Needed  Had
+    Quorum    more than 1/2 of members in person or by proxy  1/2 of 4 = 2           3    4  met
+    Majority  more than 1/2 of yes and no votes               1/2 of 3 = 1 1/2       2    2  met
 
-      It would have failed with 1 vote changed to no, and no fewer. For example:
-        Ann  North  yes
-      That would make it 1 yes to 2 no: majority short by 1 (had 1, needed 2).
+    It would have failed with 1 vote changed to no, and no fewer. For example:
+      Ann  North  yes
+    That would make it 1 yes to 2 no: majority short by 1 (had 1, needed 2).
 
-      Set aside:
-        ballot of Di (no)  the member isn't present in person
+    Set aside:
+      ballot of Di (no)  the member isn't present in person
 
-      """
-  })
+    """
 }
 
 test "bare ditto marks get the sheet refused" with scenarios {
@@ -963,12 +900,9 @@ test "bare ditto marks get the sheet refused" with scenarios {
       "D4: row 4",
     ),
   )
-  with_sheet(sheet, ordinary_orders, () => {
-    expect run_command("orders.json --sheet sheet.csv") == CommandResult {
-      exit_code: 1,
-      stderr: "carry: {place} has broken quoting: the cell's quotes look like ditto marks, which would join rows. Write out what they stand for\n",
-    }
-  })
+  expect run_on_sheet(sheet) == refused_with(
+    "carry: {place} has broken quoting: the cell's quotes look like ditto marks, which would join rows. Write out what they stand for\n"
+  )
 }
 
 test "a reversal says what it starts from, just if there's a casting vote" with scenarios {
@@ -979,52 +913,48 @@ test "a reversal says what it starts from, just if there's a casting vote" with 
   ]
   roll = "Amara:North Ben:North Cy:North Di:North Ed:North"
   input = sitting_of([ordinary], roll, "Amara Ben Cy Di Ed", motions)
-  with_tool(() => {
-    result = run_command("--brief", input: input)
-    expect result.exit_code == 0
-    expect result.stdout == """
-      CARRIED: Buses (ordinary)
-      3 yes, 1 no, 0 abstained, 1 not voting, 0 absent
+  expect output_of(run_on_json(input, options: "--brief")) == """
+    CARRIED: Buses (ordinary)
+    3 yes, 1 no, 0 abstained, 1 not voting, 0 absent
 
-      Test      Rule                                            Share             Needed  Had
-      Quorum    more than 1/2 of members in person or by proxy  1/2 of 5 = 2 1/2       3    5  met
-      Majority  more than 1/2 of yes and no votes               1/2 of 4 = 2           3    3  met
+    Test      Rule                                            Share             Needed  Had
+    Quorum    more than 1/2 of members in person or by proxy  1/2 of 5 = 2 1/2       3    5  met
+    Majority  more than 1/2 of yes and no votes               1/2 of 4 = 2           3    3  met
 
-      It would have failed with 1 vote changed to no, and no fewer. For example:
-        Ben  North  yes
-      That would make it 2 yes to 2 no: majority short by 1 (had 2, needed 3).
-      This starts from the votes as counted, and doesn't ask again whether there's a tie.
+    It would have failed with 1 vote changed to no, and no fewer. For example:
+      Ben  North  yes
+    That would make it 2 yes to 2 no: majority short by 1 (had 2, needed 3).
+    This starts from the votes as counted, and doesn't ask again whether there's a tie.
 
-      Set aside:
-        casting vote of Amara (yes)  the vote wasn't tied
+    Set aside:
+      casting vote of Amara (yes)  the vote wasn't tied
 
-      ================================================================================
-      CARRIED: Lunch (ordinary)
-      3 yes, 1 no, 0 abstained, 1 not voting, 0 absent
+    ================================================================================
+    CARRIED: Lunch (ordinary)
+    3 yes, 1 no, 0 abstained, 1 not voting, 0 absent
 
-      Test      Rule                                            Share             Needed  Had
-      Quorum    more than 1/2 of members in person or by proxy  1/2 of 5 = 2 1/2       3    5  met
-      Majority  more than 1/2 of yes and no votes               1/2 of 4 = 2           3    3  met
+    Test      Rule                                            Share             Needed  Had
+    Quorum    more than 1/2 of members in person or by proxy  1/2 of 5 = 2 1/2       3    5  met
+    Majority  more than 1/2 of yes and no votes               1/2 of 4 = 2           3    3  met
 
-      It would have failed with 1 vote changed to no, and no fewer. For example:
-        Ben  North  yes
-      That would make it 2 yes to 2 no: majority short by 1 (had 2, needed 3).
+    It would have failed with 1 vote changed to no, and no fewer. For example:
+      Ben  North  yes
+    That would make it 2 yes to 2 no: majority short by 1 (had 2, needed 3).
 
-      ================================================================================
-      WITHOUT QUORUM: Pizza (ordinary)
-      0 yes, 0 no, 0 abstained, 1 not voting, 4 absent
+    ================================================================================
+    WITHOUT QUORUM: Pizza (ordinary)
+    0 yes, 0 no, 0 abstained, 1 not voting, 4 absent
 
-      Test      Rule                                            Share             Needed  Had
-      Quorum    more than 1/2 of members in person or by proxy  1/2 of 5 = 2 1/2       3    1  short by 2
-      Majority  more than 1/2 of yes and no votes               1/2 of 0 = 0           1    0  short by 1
+    Test      Rule                                            Share             Needed  Had
+    Quorum    more than 1/2 of members in person or by proxy  1/2 of 5 = 2 1/2       3    1  short by 2
+    Majority  more than 1/2 of yes and no votes               1/2 of 0 = 0           1    0  short by 1
 
-      No change of votes would carry it. A quorum needed 2 more members in person or by proxy.
+    No change of votes would carry it. A quorum needed 2 more members in person or by proxy.
 
-      Set aside:
-        casting vote of Amara (yes)  the motion has no quorum
+    Set aside:
+      casting vote of Amara (yes)  the motion has no quorum
 
-      """
-  })
+    """
 }
 
 test "apologies for the whole day don't put the motions still to come" with scenarios {
@@ -1035,34 +965,30 @@ test "apologies for the whole day don't put the motions still to come" with scen
     "Cy,North,\"\"\"\",no,,\n",
     "Jun,North,\"\nill, sends apologies\",absent,absent,Absent\n",
   ].join("")
-  with_sheet(sheet, ordinary_orders, () => {
-    result = run_command("orders.json --sheet sheet.csv --brief")
-    expect result.exit_code == 0
-    expect result.stdout == """
-      CARRIED: Buses (ordinary)
-      2 yes, 1 no, 0 abstained, 0 not voting, 1 absent
+  expect output_of(run_on_sheet(sheet, options: "--brief")) == """
+    CARRIED: Buses (ordinary)
+    2 yes, 1 no, 0 abstained, 0 not voting, 1 absent
 
-      Test      Rule                                            Share             Needed  Had
-      Quorum    more than 1/2 of members in person or by proxy  1/2 of 4 = 2           3    3  met
-      Majority  more than 1/2 of yes and no votes               1/2 of 3 = 1 1/2       2    2  met
+    Test      Rule                                            Share             Needed  Had
+    Quorum    more than 1/2 of members in person or by proxy  1/2 of 4 = 2           3    3  met
+    Majority  more than 1/2 of yes and no votes               1/2 of 3 = 1 1/2       2    2  met
 
-      It would have failed with 1 vote changed to no, and no fewer. For example:
-        Ann  North  yes
-      That would make it 1 yes to 2 no: majority short by 1 (had 1, needed 2).
+    It would have failed with 1 vote changed to no, and no fewer. For example:
+      Ann  North  yes
+    That would make it 1 yes to 2 no: majority short by 1 (had 1, needed 2).
 
-      ================================================================================
-      WITHOUT QUORUM: Lunch (ordinary)
-      0 yes, 0 no, 0 abstained, 1 not voting, 3 absent
+    ================================================================================
+    WITHOUT QUORUM: Lunch (ordinary)
+    0 yes, 0 no, 0 abstained, 1 not voting, 3 absent
 
-      Test      Rule                                            Share         Needed  Had
-      Quorum    more than 1/2 of members in person or by proxy  1/2 of 4 = 2       3    1  short by 2
-      Majority  more than 1/2 of yes and no votes               1/2 of 0 = 0       1    0  short by 1
+    Test      Rule                                            Share         Needed  Had
+    Quorum    more than 1/2 of members in person or by proxy  1/2 of 4 = 2       3    1  short by 2
+    Majority  more than 1/2 of yes and no votes               1/2 of 0 = 0       1    0  short by 1
 
-      No change of votes would carry it. A quorum needed 2 more members in person or by proxy.
+    No change of votes would carry it. A quorum needed 2 more members in person or by proxy.
 
-      ================================================================================
-      NOT YET PUT: Pizza (ordinary)
+    ================================================================================
+    NOT YET PUT: Pizza (ordinary)
 
-      """
-  })
+    """
 }
