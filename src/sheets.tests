@@ -1,4 +1,5 @@
-import ./samples { orders_of, ordinary, ordinary_orders }
+import ./reports { report_sheet_motion }
+import ./samples { example_orders, example_sheet, orders_of, ordinary, ordinary_orders }
 
 // Returns each motion's title, and then each member's stance on it.
 fn stances(lines: [Str]) -> List<Text> {
@@ -164,5 +165,15 @@ test "bare ditto marks are refused, in any cells after the names" (dittos: List<
       "{" ".repeat(ditto.spaces_before)}\"{" ".repeat(ditto.spaces_after)}"
     sheet = rows.map(cells => cells.join(separator)).join(ending)
     expect SheetSitting.from_csv(ordinary_orders, sheet) fails SheetError { .. }
+  }
+}
+
+test "a damaged sheet is refused or ruled on, and never crashes" (position: u16, new_byte: u8?) {
+  var input = copy example_sheet.bytes
+  index = Int(position) % input.size
+  if new_byte is some(byte) { input[index] = byte } else { input.truncate(index) }
+  sitting = SheetSitting.from_csv(example_orders, input) catch _ { return }
+  for motion in sitting.motions {
+    expect report_sheet_motion(sitting.roll, motion, has_roll_call: true).ends_with("\n")
   }
 }

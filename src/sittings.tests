@@ -1,5 +1,7 @@
 import ./attendance { ProxyRules }
 import ./fixtures { majority, needing, with_regions }
+import ./reports { report }
+import ./samples { example_sitting }
 import ./seats { Tally }
 
 fn sample() -> Text {
@@ -103,4 +105,35 @@ test "a region that isn't listed is refused, even if no motion has a regional te
 test "without a list, the regions are those that the roll names" {
   field = each("", `"regions": null, `)
   expect read_with(`"roll":`, field + `"roll":`).roll.regions == ["North", "South"]
+}
+
+test "a damaged file is refused or ruled on, and never crashes" (position: u16, new_byte: u8?) {
+  var input = copy example_sitting.bytes
+  index = Int(position) % input.size
+  if new_byte is some(byte) { input[index] = byte } else { input.truncate(index) }
+  sitting = Sitting.from_json(input) catch _ { return }
+  for motion in sitting.motions {
+    expect report(sitting.roll, motion, has_roll_call: true).contains("Roll call:")
+  }
+}
+
+// A typo drops a letter, adds a character, or does both.
+test "no typo in one of the example's regions changes a ruling" (
+  mention: u8,
+  position: u8,
+  drops: Bool,
+  added: Char?,
+) {
+  region = each("North", "Coast", "Islands")
+  at = Int(position) % region.size
+  typo =
+    region[..at] + (added.map(char => "{char}") else "") + region[if drops { at + 1 } else { at }..]
+  around = example_sitting.split_text(json.quote(region)).map(part => "{part}")
+  gap = 1 + Int(mention) % (around.size - 1)
+  input = around[..gap].join(json.quote(region))
+    + json.quote(typo)
+    + around[gap..].join(json.quote(region))
+
+  sitting = Sitting.from_json(input) catch _ { return }
+  expect sitting.motions == Sitting.from_json(example_sitting).motions
 }
