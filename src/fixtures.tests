@@ -72,3 +72,15 @@ pub fn any_spelling(edit rng: random.Rng, name: [Glyph]) -> Text {
     .map(glyph => "{rng.choice(glyph.spellings.words().list()) else panic("it has a spelling")}")
     .join("")
 }
+
+// Looks through every character of Unicode.
+pub fn chars_where(is_wanted: fn(Char) -> Bool) -> List<Char> {
+  var chars = List<Char>()
+  for code in 0..=0x10_ffff {
+    if Char.of(u32(code)) is some(char) and is_wanted(char) { chars.push(char) }
+  }
+
+  chars
+}
+
+pub fn all_chars() -> List<Char> { chars_where(_ => true) }

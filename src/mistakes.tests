@@ -1,3 +1,5 @@
+import ./fixtures { all_chars }
+
 test cell_name {
   0, 0      => "A1"
   6, 3      => "D7"
@@ -22,7 +24,7 @@ test "each mistake has a line, which names its cell or else its row" {
 test "no character in a problem can start a line or act on a terminal" {
   set_time_limit(120s)
   var problem = ""
-  for code in 0..=0x10_ffff { problem.push_char(Char.of(u32(code)) else continue) }
+  for char in all_chars() { problem.push_char(char) }
   message = "{SheetError.at(0, 0, problem)}"
   expect message.char_count() == "A1: ".size + problem.char_count()
   expect not message.chars.any(char => char.is_unsafe_to_print())

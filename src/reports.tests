@@ -1,7 +1,7 @@
 import ./attendance { Proxy, ProxyRules }
 import ./ballots { Ballot }
 import ./casting { CastingVote, Side }
-import ./fixtures { majority, needing, seats_from, small_roll, with_regions }
+import ./fixtures { all_chars, majority, needing, seats_from, small_roll, with_regions }
 import ./rolls { Entry }
 import ./rulings { Papers, rule }
 import ./seats { Vote }
@@ -507,8 +507,7 @@ fn printed_as(char: Char) -> Text {
 test "every character is printed by one rule wherever it's typed, and none starts a line" {
   set_time_limit(120s)
   var typed = "", printed = ""
-  for code in 0..=0x10_ffff {
-    char = Char.of(u32(code)) else continue
+  for char in all_chars() {
     typed.push_char(char)
     printed.add(printed_as(char))
   }
