@@ -74,4 +74,6 @@ test "a missing file is reported" with scenarios {
 test "a sheet that can't be opened is reported" with scenarios {
   expect run_carry("--sheet x", input: example_orders)
     == CommandResult { exit_code: 2, stderr: "carry: \"x\": no such file or folder\n" }
+  expect run_carry("orders.json --sheet missing.csv", orders: ordinary_orders)
+    == CommandResult { exit_code: 2, stderr: "carry: \"missing.csv\": no such file or folder\n" }
 }

@@ -5,24 +5,33 @@ pub const example_orders: Str = embed "../examples/orders.json"
 pub const example_sheet: Str = embed "../examples/sheet.csv"
 
 const half_the_roll = `{"minimum": "more than 1/2", "counts_proxies": true}`
+pub const two_in_person = `{"minimum": "at least 2", "counts_proxies": false}`
 
 pub const one_proxy_each = `"proxies": {"max_held": 1}`
 pub const ordinary = kind_of("ordinary", [one_proxy_each])
 pub const ordinary_orders = orders_of([ordinary])
 
+pub const five_members = "Ann:North Bo:North Cy:North Di:South Ed:South"
+
 // The requirements for one kind of motion.
-pub fn kind_of(name: Str, other_fields: [Text] = [], share: Str = "more than 1/2") -> Text {
-  required = "\"quorum\": {half_the_roll}, {majority_of(share)}"
+pub fn kind_of(
+  name: Str,
+  other_fields: [Text] = [],
+  share: Str = "more than 1/2",
+  base: Str = "yes_and_no",
+  quorum: Str = half_the_roll,
+) -> Text {
+  required = "\"quorum\": {quorum}, {majority_of(share, base)}"
   "\"{name}\": {object(required, other_fields)}"
 }
 
 // The field that asks for a simple majority in this many regions.
 pub fn regional_of(regions: Str) -> Text {
-  "\"regional\": \{\"regions\": \"{regions}\", {majority_of("more than 1/2")}}"
+  "\"regional\": \{\"regions\": \"{regions}\", {majority_of("more than 1/2", "yes_and_no")}}"
 }
 
-fn majority_of(share: Str) -> Text {
-  "\"majority\": \{\"share\": \"{share}\", \"base\": \"yes_and_no\"}"
+fn majority_of(share: Str, base: Str) -> Text {
+  "\"majority\": \{\"share\": \"{share}\", \"base\": \"{base}\"}"
 }
 
 // The JSON that goes with a sheet.
@@ -46,9 +55,9 @@ pub fn sitting_of(
   orders_of(kinds, required + other_fields)
 }
 
-// `ballots` is written like "Ann:yes Di:no".
+// `ballots` is written like "Ann:yes Bo:no:Ann", where Ann casts Bo's.
 pub fn motion_of(title: Str, kind: Str, ballots: Str, other_fields: [Text] = []) -> Text {
-  listed = objects(["member", "vote"], ballots)
+  listed = objects(["member", "vote", "cast_by"], ballots)
   object("\"title\": \"{title}\", \"kind\": \"{kind}\", \"ballots\": {listed}", other_fields)
 }
 

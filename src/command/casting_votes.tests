@@ -1,7 +1,10 @@
 // Runs the command on motions that have a casting vote, as JSON and in sheets.
 import server/scenarios
 import ../main { output_of, refused_with, run_on_json, run_on_sheet }
-import ../samples { casting_of, kind_of, motion_of, ordinary, regional_of, sitting_of }
+import ../samples {
+  casting_of, five_members, kind_of, motion_of, one_proxy_each, orders_of, ordinary, regional_of,
+  sitting_of, two_in_person,
+}
 
 const three_each = "Ben:yes Dev:yes Grace:yes Chloé:no Elif:no Finn:no"
 
@@ -221,6 +224,50 @@ test "a casting vote that's out of order is set aside, with the reason" with sce
     """
 }
 
+test "a chair's abstention stops their casting vote, but spoiled ballots don't" with scenarios {
+  kind = kind_of("ordinary", quorum: two_in_person)
+  motions = [
+    motion_of("Buses", "ordinary", "Ann:abstain Bo:yes Cy:no", [casting_of("ann", "yes")]),
+    motion_of("Lunch", "ordinary", "Ann:yes Ann:no Bo:yes Cy:no", [casting_of("ann", "yes")]),
+  ]
+  input = sitting_of([kind], five_members, "Ann Bo Cy", motions)
+  expect output_of(run_on_json(input, options: "--brief")) == """
+    FAILED: Buses (ordinary)
+    1 yes, 1 no, 1 abstained, 0 not voting, 2 absent
+
+    Test      Rule                               Share         Needed  Had
+    Quorum    at least 2 members in person                          2    3  met
+    Majority  more than 1/2 of yes and no votes  1/2 of 2 = 1       2    1  short by 1
+
+    It would have carried with 1 vote changed to yes, and no fewer. For example:
+      Cy  North  no
+    That would make it 2 yes to 0 no: majority met (had 2, needed 2).
+    This starts from the votes as counted, and doesn't ask again whether there's a tie.
+
+    Set aside:
+      casting vote of ann (yes)  the chair has already voted
+
+    ================================================================================
+    CARRIED: Lunch (ordinary)
+    2 yes, 1 no, 0 abstained, 0 not voting, 2 absent
+    Tied at 1 each. Ann gave the casting vote: yes.
+
+    Test      Rule                               Share             Needed  Had
+    Quorum    at least 2 members in person                              2    3  met
+    Majority  more than 1/2 of yes and no votes  1/2 of 3 = 1 1/2       2    2  met
+
+    It would have failed with 1 vote changed to no, and no fewer. For example:
+      Ann  North  yes
+    That would make it 1 yes to 2 no: majority short by 1 (had 1, needed 2).
+    This starts from the votes as counted, and doesn't ask again whether there's a tie.
+
+    Set aside:
+      ballot of Ann (yes)  the member's ballots disagree, so none of them counts
+      ballot of Ann (no)   the member's ballots disagree, so none of them counts
+
+    """
+}
+
 test "a reversal says what it starts from, just if there's a casting vote" with scenarios {
   motions = [
     motion_of("Buses", "ordinary", "Ben:yes Cy:yes Di:yes Ed:no", [casting_of("Amara", "yes")]),
@@ -332,6 +379,41 @@ test "each of a sheet's motions may have a casting vote" with scenarios {
       Dev    Coast  no
       Elif   Coast  yes
       Finn   Coast  no
+
+    """
+}
+
+test "a sheet's vote isn't tied by a proxy whose holder is a stranger" with scenarios {
+  orders = orders_of([kind_of("ordinary", [one_proxy_each], quorum: two_in_person)])
+  sheet = [
+    ",,,,\n",
+    ",Name,Region,Proxy,Buses (ordinary)\n",
+    ",Ann,North,,casting no\n",
+    ",Bo,North,,yes\n",
+    ",Cy,North,Zed,no by proxy\n",
+  ].join("")
+  expect output_of(run_on_sheet(sheet, orders)) == """
+    CARRIED: Buses (ordinary)
+    1 yes, 0 no, 0 abstained, 1 not voting, 1 absent
+
+    Test      Rule                               Share           Needed  Had
+    Quorum    at least 2 members in person                            2    2  met
+    Majority  more than 1/2 of yes and no votes  1/2 of 1 = 1/2       1    1  met
+
+    It would have failed with 1 vote changed to no, and no fewer. For example:
+      Bo  North  yes
+    That would make it 0 yes to 1 no: majority short by 1 (had 0, needed 1).
+    This starts from the votes as counted, and doesn't ask again whether there's a tie.
+
+    Set aside:
+      proxy from Cy to Zed            the holder isn't on the roll
+      ballot of Cy (no, cast by Zed)  whoever cast it holds no valid proxy for the member
+      casting vote of Ann (no)        the vote wasn't tied
+
+    Roll call:
+      Ann  North  not voting
+      Bo   North  yes
+      Cy   North  absent
 
     """
 }
