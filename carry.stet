@@ -6,6 +6,7 @@ import ./src/ballots
 import ./src/casting
 import ./src/counts
 import ./src/mistakes
+import ./src/motions
 import ./src/reports
 import ./src/reversals
 import ./src/rolls
@@ -64,12 +65,12 @@ pub type CastingFault = casting.CastingFault
 
 // A whole sitting, read from JSON.
 pub type Sitting = sittings.Sitting
-pub type RuledMotion = sittings.RuledMotion
+pub type RuledMotion = motions.RuledMotion
 pub type UnknownKind = sittings.UnknownKind
 
 // A whole sitting, read from the clerk's spreadsheet.
 pub type SheetSitting = sheets.SheetSitting
-pub type SheetMotion = sheets.SheetMotion
+pub type SheetMotion = motions.SheetMotion
 pub type SheetError = mistakes.SheetError
 pub type Mistake = mistakes.Mistake
 pub type ExtraFields = sheets.ExtraFields

@@ -22,25 +22,31 @@ fn complain(exit_code: u8, message: Str) -> u8 {
 
 fn main() -> u8 {
   options = cli.read<Options>("carry") catch e { return cli.report(e) }
-  source = io.reader_or_stdin(options.file?.path()).read_all() catch e { return complain(2, "{e}") }
-  has_roll_call = not options.brief
-  if options.sheet is some(sheet) { return rule_on_sheet(source, sheet.path(), has_roll_call) }
-
-  sitting = Sitting.from_json(source) catch e { return complain(1, "{e}") }
-  print_reports(sitting.motions.map(motion => report(sitting.roll, motion, has_roll_call)))
-}
-
-fn rule_on_sheet(orders: [u8], path: Path, has_roll_call: Bool) -> u8 {
-  sheet = io.reader(path).read_all() catch e { return complain(2, "{e}") }
-  sitting = SheetSitting.from_csv(orders, sheet) catch e {
-    SheetError(error) = e else return complain(1, "{e}")
-    for mistake in error.mistakes { _ = complain(1, "{mistake}") }
-    return 1
+  reports = reports_for(options) catch e {
+    return match e {
+      io.Error(error) => complain(2, "{error}")
+      SheetError(error) => {
+        for mistake in error.mistakes { _ = complain(1, "{mistake}") }
+        1
+      }
+      else => complain(1, "{e}")
+    }
   }
 
-  print_reports(
+  print_reports(reports)
+}
+
+// Reads the sitting that the options name, and returns a report for each of its motions.
+fn reports_for(options: Options) -> List<Text> {
+  source = io.reader_or_stdin(options.file?.path()).read_all()
+  has_roll_call = not options.brief
+  if options.sheet is some(sheet) {
+    sitting = SheetSitting.from_csv(source, io.reader(sheet.path()).read_all())
     sitting.motions.map(motion => report_sheet_motion(sitting.roll, motion, has_roll_call))
-  )
+  } else {
+    sitting = Sitting.from_json(source)
+    sitting.motions.map(motion => report(sitting.roll, motion, has_roll_call))
+  }
 }
 
 fn print_reports(reports: [Text]) -> u8 {

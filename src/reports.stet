@@ -4,13 +4,12 @@
 // safe to print. Otherwise one with a line break in it could forge a verdict.
 import unicode { Align, format_table }
 import ./counts { Count, Hurdle, Majority, RegionalCount, Requirements, Verdict }
+import ./motions { RuledMotion, SheetMotion }
 import ./reversals { Reversal }
 import ./rolls { Roll }
 import ./rulings { Ruling }
 import ./seats { Base, Seat, Stance, Tally }
 import ./shares { Minimum, Share }
-import ./sheets { SheetMotion }
-import ./sittings { RuledMotion }
 
 // In characters. A column that's any wider wouldn't fit across a screen.
 const longest_aligned_cell = 120

@@ -171,6 +171,11 @@ pub fn Roll.with_regions(entries: [Entry], regions: [Text]) -> Roll fails RollEr
   roll
 }
 
+// The roll of a sitting, which may or may not list its regions.
+internal fn Roll.of(entries: [Entry], regions: List<Text>?) -> Roll fails RollError | RegionError {
+  if regions is some(listed) { Roll.with_regions(entries, listed) } else { Roll.new(entries) }
+}
+
 // Adds a member, and their region too if it's new.
 fn Roll.enroll(edit self, entry: Entry) fails RollError {
   name = unicode.trim(entry.name)

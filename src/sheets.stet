@@ -6,13 +6,12 @@ import ./grids { is_blank_cell, read_grid }
 import ./headings { Layout, MotionColumn }
 import ./marks { Mark, rule_on_marks }
 import ./mistakes { Mistake, SheetError, cell_name }
+import ./motions { RuledMotion, SheetMotion }
 import ./names { name_key }
 import ./rolls { Entry, RegionError, Roll, RollError }
-import ./sittings { RuledMotion }
 
 data OrdersFile is Json { standing_orders: Map<Text, Requirements>, regions: List<Text>? }
 
-pub type SheetMotion = ruled(RuledMotion) | not_yet_put(title: Text, kind: Text)
 pub data SheetSitting { roll: Roll, motions: List<SheetMotion> }
 
 // The JSON has fields that the sheet takes the place of.
@@ -95,11 +94,7 @@ fn read_roll(members: [MemberRow], layout: Layout, regions: List<Text>?) -> Roll
     region: member.cells[layout.region],
   })
 
-  (if regions is some(listed) {
-    Roll.with_regions(entries, listed)
-  } else {
-    Roll.new(entries)
-  }) catch e {
+  Roll.of(entries, regions) catch e {
     match e {
       RollError(error) => fail locate(error, members, layout)
       RegionError(error) => {

@@ -4,8 +4,9 @@ import ./attendance { Proxy }
 import ./ballots { Ballot }
 import ./casting { CastingVote }
 import ./counts { Requirements }
+import ./motions { RuledMotion }
 import ./rolls { Entry, RegionError, Roll, RollError }
-import ./rulings { Papers, Ruling, rule }
+import ./rulings { Papers, rule }
 
 data SittingFile is Json {
   standing_orders: Map<Text, Requirements>,
@@ -26,7 +27,6 @@ data Motion {
   casting_vote: CastingVote?,
 }
 
-pub data RuledMotion { title: Text, kind: Text, requirements: Requirements, ruling: Ruling }
 pub data Sitting { roll: Roll, motions: List<RuledMotion> }
 
 pub data UnknownKind { title: Text, kind: Text }
@@ -41,11 +41,7 @@ pub fn Sitting.from_json(source: [u8]) -> Sitting
     fails json.Error | RollError | RegionError | UnknownKind {
   // An unknown field is refused, or a misspelled "regional" would silently drop that test.
   file = json.decode_strict<SittingFile>(source)
-  roll = if file.regions is some(regions) {
-    Roll.with_regions(file.roll, regions)
-  } else {
-    Roll.new(file.roll)
-  }
+  roll = Roll.of(file.roll, file.regions)
 
   var motions = List<RuledMotion>()
   for motion in file.motions {
