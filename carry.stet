@@ -5,7 +5,7 @@ import ./src/attendance
 import ./src/ballots
 import ./src/casting
 import ./src/counts
-import ./src/mistakes
+import ./src/sheet/mistakes
 import ./src/motions
 import ./src/reports
 import ./src/reversals

@@ -2,7 +2,7 @@
 import cli
 import io
 import system
-import ./mistakes { SheetError }
+import ./sheet/mistakes { SheetError }
 import ./reports { report, report_sheet_motion }
 import ./sheets { SheetSitting }
 import ./sittings { Sitting }

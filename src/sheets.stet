@@ -2,10 +2,10 @@
 // README.md describes the sheet.
 import json { Json }
 import ./counts { Requirements }
-import ./grids { is_blank_cell, read_grid }
-import ./headings { Layout, MotionColumn }
-import ./marks { Mark, rule_on_marks }
-import ./mistakes { Mistake, SheetError, cell_name }
+import ./sheet/grids { is_blank_cell, read_grid }
+import ./sheet/headings { Layout, MotionColumn }
+import ./sheet/marks { Mark, rule_on_marks }
+import ./sheet/mistakes { Mistake, SheetError, cell_name }
 import ./motions { RuledMotion, SheetMotion }
 import ./names { name_key }
 import ./rolls { Entry, RegionError, Roll, RollError }

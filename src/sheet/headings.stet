@@ -2,7 +2,7 @@
 import unicode
 import ./grids { is_blank_cell }
 import ./mistakes { SheetError, cell_name }
-import ./names { name_key }
+import ../names { name_key }
 
 pub type Heading = name | region | proxy | motion(title: Text, kind: Text) | clerks_own | blank
 

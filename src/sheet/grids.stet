@@ -1,7 +1,7 @@
 // Reads a sheet's CSV as rows of cells. The csv package can't say which cell has a mistake.
 import unicode
 import ./mistakes { SheetError }
-import ./names { name_key }
+import ../names { name_key }
 
 // Returns every row, even a blank one, so that each cell is where the spreadsheet shows it. A cell
 // has no spaces around its text.

@@ -1,4 +1,4 @@
-import ./fixtures { all_chars }
+import ../fixtures { all_chars }
 
 test cell_name {
   0, 0      => "A1"

@@ -1,12 +1,12 @@
 // Reads the marks in a motion's column, and rules on the papers that they stand for.
-import ./attendance { Proxy }
-import ./ballots { Ballot }
-import ./casting { CastingVote, Side, before_casting }
-import ./counts { Requirements }
-import ./names { name_key }
-import ./rolls { Roll }
-import ./rulings { Papers, Ruling, proxies_held, rule }
-import ./seats { Seat, Vote }
+import ../attendance { Proxy }
+import ../ballots { Ballot }
+import ../casting { CastingVote, Side, before_casting }
+import ../counts { Requirements }
+import ../names { name_key }
+import ../rolls { Roll }
+import ../rulings { Papers, Ruling, proxies_held, rule }
+import ../seats { Seat, Vote }
 
 pub type Mark = absent | in_person(vote: Vote?) | by_proxy(vote: Vote?) | casting(vote: Side)
 

@@ -1,7 +1,7 @@
-import ./attendance { ProxyFault }
-import ./ballots { BallotFault }
-import ./fixtures { needing, small_roll }
-import ./seats { Stance }
+import ../attendance { ProxyFault }
+import ../ballots { BallotFault }
+import ../fixtures { needing, small_roll }
+import ../seats { Stance }
 
 // Rules on marks for Ann, Bo, Cy, Di and Ed, each of whom may hold one proxy.
 fn ruling_on(cells: [Str], holders: [Text]) -> Ruling {
