@@ -5,7 +5,6 @@ import ./src/attendance
 import ./src/ballots
 import ./src/casting
 import ./src/counts
-import ./src/sheet/mistakes
 import ./src/motions
 import ./src/reports
 import ./src/reversals
@@ -13,6 +12,8 @@ import ./src/rolls
 import ./src/rulings
 import ./src/seats
 import ./src/shares
+import ./src/sheet/mistakes
+import ./src/sheet/orders
 import ./src/sheets
 import ./src/sittings
 
@@ -73,7 +74,7 @@ pub type SheetSitting = sheets.SheetSitting
 pub type SheetMotion = motions.SheetMotion
 pub type SheetError = mistakes.SheetError
 pub type Mistake = mistakes.Mistake
-pub type ExtraFields = sheets.ExtraFields
+pub type ExtraFields = orders.ExtraFields
 
 // Whatever is invalid in the papers is set aside and listed, so this always gives a ruling.
 pub fn rule(roll: Roll, requirements: Requirements, papers: Papers) -> Ruling {
