@@ -17,6 +17,11 @@ pub fn member_rows(take grid: List<List<Text>>, layout: Layout) -> List<MemberRo
   members
 }
 
+// Returns each member's cell under Proxy, or a blank for each if there's no such column.
+pub fn holders_of(members: [MemberRow], layout: Layout) -> List<Text> {
+  members.map(member => if layout.proxy is some(column) { member.cells[column] } else { "" })
+}
+
 fn is_skipped(cells: [Text], layout: Layout) -> Bool {
   for column, cell in cells {
     if layout.headings.get(column) != :clerks_own and not is_blank_cell(cell) { return false }
