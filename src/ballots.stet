@@ -1,6 +1,6 @@
 // Validates ballots, and gives each member at most one vote.
 import json { Json }
-import ./names { name_key }
+import ./names { is_blank, name_key }
 import ./rolls { Roll }
 import ./seats { Presence, Seat, Vote }
 
@@ -12,7 +12,7 @@ fn Ballot.named_caster(self) -> Str? {
   claim result == as_meant(self).cast_by
 
   name = try @cast_by
-  if name_key(name).is_empty() { none } else { name }
+  if is_blank(name) { none } else { name }
 }
 
 pub table BallotFault | reason: Str {

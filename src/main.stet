@@ -2,8 +2,8 @@
 import cli
 import io
 import system
-import ./sheet/mistakes { SheetError }
 import ./reports { report, report_sheet_motion }
+import ./sheet/mistakes { SheetError }
 import ./sheets { SheetSitting }
 import ./sittings { Sitting }
 

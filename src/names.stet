@@ -1,4 +1,5 @@
-// Decides when two names that were typed by hand, of members or of regions, are the same name.
+// Decides when two texts that were typed by hand are the same, and when one is blank. That goes for
+// the names of members and regions, and for a sheet's marks and headings.
 import unicode
 
 const dot_above: Char = '\u{307}'
@@ -14,6 +15,10 @@ pub fn name_key(typed: Str) -> Text {
 
   plain_spelling(unicode.name_key(unicode.words(visible).join(" ")))
 }
+
+// Whether there's nothing to see. Unlike `Str.is_blank`, this knows all of Unicode's spaces and
+// invisible characters.
+pub fn is_blank(typed: Str) -> Bool { name_key(typed).is_empty() }
 
 // Greek leaves out most accents in capitals, so its case can only be ignored if they are too.
 fn plain_spelling(lower: Str) -> Text {

@@ -1,7 +1,7 @@
 // The membership roll. Other modules know a member or a region by its position here.
 import json { Json }
 import unicode
-import ./names { name_key }
+import ./names { is_blank, name_key }
 
 // One line of the roll, as the organizers write it.
 pub data Entry is Json { name: Text, region: Text }
@@ -60,7 +60,7 @@ pub type Roll {
   claim every at, region in @regions { @region_positions.get(name_key(region)) == at }
   claim every key, at in @region_positions { at < @regions.size and name_key(@regions[at]) == key }
 
-spec fn is_blank(typed: Str) -> Bool { name_key(unicode.trim(typed)).is_empty() }
+spec fn is_nameless(typed: Str) -> Bool { name_key(unicode.trim(typed)).is_empty() }
 
 spec fn is_same_name(a: Str, b: Str) -> Bool {
   name_key(unicode.trim(a)) == name_key(unicode.trim(b))
@@ -69,8 +69,8 @@ spec fn is_same_name(a: Str, b: Str) -> Bool {
 // Whether every entry has a name and a region, and nobody is there twice.
 spec fn are_sound(entries: [Entry]) -> Bool {
   every at, entry in entries {
-    not is_blank(entry.name)
-      and not is_blank(entry.region)
+    not is_nameless(entry.name)
+      and not is_nameless(entry.region)
       and every earlier in entries[..at] { not is_same_name(earlier.name, entry.name) }
   }
 }
@@ -95,7 +95,7 @@ spec fn groups_by_region(roll: Roll, entries: [Entry]) -> Bool {
 // Whether every region has a name, and none is there twice.
 spec fn is_sound_list(regions: [Text]) -> Bool {
   every at, region in regions {
-    not is_blank(region) and every earlier in regions[..at] { not is_same_name(earlier, region) }
+    not is_nameless(region) and every earlier in regions[..at] { not is_same_name(earlier, region) }
   }
 }
 
@@ -154,7 +154,7 @@ pub fn Roll.with_regions(entries: [Entry], regions: [Text]) -> Roll fails RollEr
     invariant is_sound_list(regions[..at])
 
     name = unicode.trim(region)
-    if name_key(name).is_empty() { fail RegionError.blank(at) }
+    if is_blank(name) { fail RegionError.blank(at) }
     if roll.find_or_add_region(name) < at { fail RegionError.listed_twice(name) }
   }
 
@@ -180,8 +180,8 @@ internal fn Roll.of(entries: [Entry], regions: List<Text>?) -> Roll fails RollEr
 fn Roll.enroll(edit self, entry: Entry) fails RollError {
   name = unicode.trim(entry.name)
   region_name = unicode.trim(entry.region)
-  if name_key(name).is_empty() { fail RollError.blank_name(@members.size) }
-  if name_key(region_name).is_empty() { fail RollError.blank_region(name) }
+  if is_blank(name) { fail RollError.blank_name(@members.size) }
+  if is_blank(region_name) { fail RollError.blank_region(name) }
   if @find(name) is not none { fail RollError.listed_twice(name) }
 
   region = @find_or_add_region(region_name)

@@ -1,7 +1,6 @@
 // Reads a sheet's CSV as rows of cells. The csv package can't say which cell has a mistake.
 import unicode
 import ./mistakes { SheetError }
-import ../names { name_key }
 
 // Returns every row, even a blank one, so that each cell is where the spreadsheet shows it. A cell
 // has no spaces around its text.
@@ -28,9 +27,6 @@ pub fn read_grid(source: [u8]) -> List<List<Text>> fails SheetError {
 
   grid
 }
-
-// Whether there's nothing to see in the cell.
-pub fn is_blank_cell(cell: Str) -> Bool { name_key(cell).is_empty() }
 
 // The separator is the one after the first heading. With none there's one column, so any will do.
 fn separator_of(source: [u8]) -> u8 {

@@ -1,8 +1,7 @@
 // Works out from a sheet's headings what each of its columns is for.
 import unicode
-import ./grids { is_blank_cell }
+import ../names { is_blank, name_key }
 import ./mistakes { SheetError, cell_name }
-import ../names { name_key }
 
 pub type Heading = name | region | proxy | motion(title: Text, kind: Text) | clerks_own | blank
 
@@ -20,10 +19,10 @@ pub data Layout {
 
 // `kinds` are the kinds of motion that the standing orders have.
 pub fn Layout.read(grid: [List<Text>], kinds: [Text]) -> Layout fails SheetError {
-  row = grid.find_where(cells => not cells.all(is_blank_cell))
+  row = grid.find_where(cells => not cells.all(is_blank))
     else fail SheetError.at(0, 0, "the sheet is empty, but has to begin with the heading Name")
   cells = grid[row]
-  name = cells.find_where(cell => not is_blank_cell(cell)) else panic("the row isn't blank")
+  name = cells.find_where(cell => not is_blank(cell)) else panic("the row isn't blank")
   if name_key(cells[name]) != "name" {
     fail SheetError.at(row, name, "the first heading has to be Name, and not \"{cells[name]}\"")
   }
@@ -85,6 +84,6 @@ fn read_motion(cell: Str, kinds: [Text]) -> Heading fails HeadingFault {
   kind = matching.first() else fail :unknown_kind
   if matching.size > 1 { fail :several_kinds }
   title = unicode.trim(cell.trim_suffix("({kind})"))
-  if is_blank_cell(title) { fail :no_title }
+  if is_blank(title) { fail :no_title }
   :motion(title, kind)
 }

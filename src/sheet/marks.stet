@@ -1,8 +1,7 @@
 // Reads the marks in the motions' columns, and finds every mistake in them.
 import ../casting { Side }
-import ../names { name_key }
+import ../names { is_blank, name_key }
 import ../seats { Vote }
-import ./grids { is_blank_cell }
 import ./headings { MotionColumn }
 import ./mistakes { Mistake, SheetError, cell_name }
 import ./rows { MemberRow }
@@ -59,7 +58,7 @@ fn read_column(
       continue
     }
 
-    if mark is :by_proxy(_) and is_blank_cell(holders[at]) {
+    if mark is :by_proxy(_) and is_blank(holders[at]) {
       problem = "\"{cell}\" needs a holder, but the member has none under Proxy"
       mistakes.push(Mistake { row: member.row, column, problem })
     }

@@ -1,7 +1,6 @@
 // Reads the roll from the members' rows, and traces a mistake in it back to its cell.
-import ../names { name_key }
+import ../names { is_blank, name_key }
 import ../rolls { Entry, RegionError, Roll, RollError }
-import ./grids { is_blank_cell }
 import ./headings { Layout }
 import ./mistakes { SheetError, cell_name }
 import ./rows { MemberRow }
@@ -31,7 +30,7 @@ fn locate(error: RollError, members: [MemberRow], layout: Layout) -> SheetError 
   match error {
     :blank_name(at) => SheetError.at(members[at].row, layout.name, "the member has no name")
     :blank_region(_) => {
-      row = first_row(members, layout.region, is_blank_cell)
+      row = first_row(members, layout.region, is_blank)
       SheetError.at(row, layout.region, "{error}")
     }
     :listed_twice(name) => {

@@ -1,5 +1,5 @@
 // Picks out the members' rows from a sheet, and checks that each fits the headings.
-import ./grids { is_blank_cell }
+import ../names { is_blank }
 import ./headings { Layout }
 import ./mistakes { SheetError, cell_name }
 
@@ -24,7 +24,7 @@ pub fn holders_of(members: [MemberRow], layout: Layout) -> List<Text> {
 
 fn is_skipped(cells: [Text], layout: Layout) -> Bool {
   for column, cell in cells {
-    if layout.headings.get(column) != :clerks_own and not is_blank_cell(cell) { return false }
+    if layout.headings.get(column) != :clerks_own and not is_blank(cell) { return false }
   }
 
   true
@@ -41,7 +41,7 @@ fn check_cells(row: Size, cells: [Text], layout: Layout) fails SheetError {
   }
 
   for column, heading in layout.headings {
-    if heading == :blank and not is_blank_cell(cells[column]) {
+    if heading == :blank and not is_blank(cells[column]) {
       problem = "the column has no heading, but {cell_name(row, column)} isn't empty"
       fail SheetError.at(layout.row, column, problem)
     }
