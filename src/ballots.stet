@@ -101,7 +101,7 @@ pub spec fn uncounted(ballots: [Ballot], roll: Roll, seats: [Seat]) -> [Rejected
 }
 
 // What a member's proper ballots say.
-type Marks = blank | agreed(Vote) | conflicting
+type Choice = no_ballot | agreed(Vote) | conflicting
 
 pub fn Poll.of(roll: Roll, presences: [Presence], ballots: [Ballot]) -> Poll {
   require presences.size == roll.members.size
@@ -121,45 +121,47 @@ pub fn Poll.of(roll: Roll, presences: [Presence], ballots: [Ballot]) -> Poll {
   // No ballot is lost, and none is both counted and set aside.
   claim result.seats.count(seat => seat.vote is not none) + result.rejected.size == ballots.size
 
-  marks = gather_marks(roll, presences, ballots)
+  choices = gather_choices(roll, presences, ballots)
   seats = List.filled_by(roll.members.size, member => Seat {
     region: roll.members[member].region,
     presence: presences[member],
-    vote: if marks[member] is :agreed(vote) { vote } else { none },
+    vote: if choices[member] is :agreed(vote) { vote } else { none },
   })
 
   Poll { seats, rejected: list_rejected(roll, presences, ballots, seats) }
 }
 
 // Only proper ballots are gathered, so a forged one can't spoil a member's own.
-fn gather_marks(roll: Roll, presences: [Presence], ballots: [Ballot]) -> List<Marks> {
+fn gather_choices(roll: Roll, presences: [Presence], ballots: [Ballot]) -> List<Choice> {
   require presences.size == roll.members.size
   claim result.size == presences.size
-  claim every member, mark in result { describes(mark, member, presences[member], roll, ballots) }
+  claim every member, choice in result {
+    describes(choice, member, presences[member], roll, ballots)
+  }
 
-  var marks = List.filled(presences.size, Marks.blank)
+  var choices = List.filled(presences.size, Choice.no_ballot)
   for at, ballot in ballots {
-    invariant every member, mark in marks {
-      describes(mark, member, presences[member], roll, ballots[..at])
+    invariant every member, choice in choices {
+      describes(choice, member, presences[member], roll, ballots[..at])
     }
 
     member = validate(ballot, roll, presences) catch _ { continue }
-    agrees = marks[member] == :blank or marks[member] == :agreed(ballot.vote)
-    marks[member] = if agrees { :agreed(ballot.vote) } else { :conflicting }
+    agrees = choices[member] == :no_ballot or choices[member] == :agreed(ballot.vote)
+    choices[member] = if agrees { :agreed(ballot.vote) } else { :conflicting }
   }
 
-  marks
+  choices
 }
 
 spec fn describes(
-  marks: Marks,
+  choice: Choice,
   member: Int,
   presence: Presence,
   roll: Roll,
   ballots: [Ballot],
 ) -> Bool {
-  match marks {
-    :blank => every ballot in ballots { not speaks_for(ballot, member, presence, roll) }
+  match choice {
+    :no_ballot => every ballot in ballots { not speaks_for(ballot, member, presence, roll) }
     :agreed(vote) => chose(vote, member, presence, roll, ballots)
     :conflicting => every vote in Vote.all {
       any ballot in ballots {

@@ -92,6 +92,7 @@ pub fn cast(
   // Nobody votes twice, and a ballot is counted as it was cast, even if it's an abstention.
   if seats[chair].vote is not none { return :set_aside(casting_vote, :already_voted) }
 
-  seats[chair] = Seat { ..seats[chair], vote: casting_vote.vote.vote }
-  :counted(chair, casting_vote.vote, tally.yes)
+  side = casting_vote.vote
+  seats[chair] = Seat { ..seats[chair], vote: side.vote }
+  :counted(chair, side, tally.yes)
 }

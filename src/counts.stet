@@ -66,7 +66,11 @@ pub spec fn regions_won(majority: Majority, seats: [Seat], region_count: Size) -
   range_list(0, region_count).count(region => has_majority(majority, in_region(seats, region)))
 }
 
-pub spec fn has_regions(support: RegionalSupport, seats: [Seat], region_count: Size) -> Bool {
+pub spec fn has_regional_support(
+  support: RegionalSupport,
+  seats: [Seat],
+  region_count: Size,
+) -> Bool {
   meets(support.regions, regions_won(support.majority, seats, region_count), region_count)
 }
 
@@ -74,7 +78,7 @@ pub spec fn carries(requirements: Requirements, seats: [Seat], region_count: Siz
   has_quorum(requirements.quorum, seats)
     and has_majority(requirements.majority, seats)
     and if requirements.regional is some(support) {
-      has_regions(support, seats, region_count)
+      has_regional_support(support, seats, region_count)
     } else {
       true
     }
@@ -186,7 +190,7 @@ fn Majority.count_region(self, members: [Seat]) -> RegionCount {
 
 fn RegionalSupport.count(self, seats: [Seat], region_count: Size) -> RegionalCount {
   claim shows_regions(result, self, seats, region_count)
-  claim result.support.is_cleared() == has_regions(self, seats, region_count)
+  claim result.support.is_cleared() == has_regional_support(self, seats, region_count)
 
   regions = by_region(seats, region_count).map(members => @majority.count_region(members))
   won = regions.count(region => region.majority.is_cleared())

@@ -1,4 +1,4 @@
-import ./fixtures { majority, needing, seats_from, with_regions }
+import ./fixtures { majority, needing, seats_from, with_regional_test }
 
 fn verdict(requirements: Requirements, letters: Str) -> Verdict {
   requirements.count(seats_from(letters), letters.count(" ") + 1).verdict
@@ -43,24 +43,30 @@ test "the arithmetic is kept" {
 }
 
 test "a large majority fails without enough regions" {
-  requirements = with_regions(needing("more than 1/2"), "more than 1/2", majority("more than 1/2"))
+  requirements =
+    with_regional_test(needing("more than 1/2"), "more than 1/2", majority("more than 1/2"))
   expect verdict(requirements, "yyyyyyy yn n") == :failed
   expect verdict(requirements, "yyyyyyy yyn n") == :carried
 }
 
 test "every region but one fails without the overall majority" {
-  requirements = with_regions(needing("more than 1/2"), "more than 1/2", majority("more than 1/2"))
+  requirements =
+    with_regional_test(needing("more than 1/2"), "more than 1/2", majority("more than 1/2"))
   expect verdict(requirements, "y y nnn") == :failed
 }
 
 test "a region where nobody votes counts, and gives no support" {
-  requirements = with_regions(needing("more than 1/2"), "more than 1/2", majority("at least 1/2"))
+  requirements =
+    with_regional_test(needing("more than 1/2"), "more than 1/2", majority("at least 1/2"))
   expect verdict(requirements, each("yy --", "yy aa")) == :failed
 }
 
 test "a region's majority has a base of its own" {
-  requirements =
-    with_regions(needing("more than 1/2"), "at least 2", majority("more than 1/2", :membership))
+  requirements = with_regional_test(
+    needing("more than 1/2"),
+    "at least 2",
+    majority("more than 1/2", :membership),
+  )
   count = requirements.count(seats_from("yy- ya-"), 2)
   expect count.majority == Hurdle { count: 3, base: 3, needed: 2 }
   expect count.regional?.regions.map(region => region.majority)

@@ -10,8 +10,8 @@ import ./changes {
 }
 import ./counts {
   Count, Hurdle, Majority, RegionCount, RegionalCount, RegionalSupport, Requirements, base_size,
-  carries, has_majority, has_regions, is_count_of, regions_won, shows_majority, shows_regions,
-  yes_votes,
+  carries, has_majority, has_regional_support, is_count_of, regions_won, shows_majority,
+  shows_regions, yes_votes,
 }
 import ./seats { Base, Seat, can_change_to, fill_quotas, in_region, is_in_roll_order, members_with }
 

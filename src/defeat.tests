@@ -1,5 +1,5 @@
 import ./counts { Requirements }
-import ./fixtures { majority, needing, seats_from, with_regions }
+import ./fixtures { majority, needing, seats_from, with_regional_test }
 
 fn defeaters(requirements: Requirements, letters: Str) -> List<Size> {
   seats = seats_from(letters)
@@ -13,11 +13,13 @@ test "the overall majority is lost by one more than its spare votes" {
 }
 
 test "the closest regions are turned, if that takes fewer votes" {
-  requirements = with_regions(needing("more than 1/2"), "at least 3", majority("more than 1/2"))
+  requirements =
+    with_regional_test(needing("more than 1/2"), "at least 3", majority("more than 1/2"))
   expect defeaters(requirements, "yyyyyyy nyy yyyyy y") == [8, 15]
 }
 
 test "the regions are left alone, if the overall majority is closer" {
-  requirements = with_regions(needing("more than 1/2"), "at least 1", majority("more than 1/2"))
+  requirements =
+    with_regional_test(needing("more than 1/2"), "at least 1", majority("more than 1/2"))
   expect defeaters(requirements, "yyyyy nnnn") == [0]
 }

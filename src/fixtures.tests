@@ -38,7 +38,11 @@ pub fn needing(share: Str, base: Base = :yes_and_no, quorum: Str = "at least 1")
   }
 }
 
-pub fn with_regions(requirements: Requirements, regions: Str, within: Majority) -> Requirements {
+pub fn with_regional_test(
+  requirements: Requirements,
+  regions: Str,
+  within: Majority,
+) -> Requirements {
   Requirements {
     ..requirements,
     regional: RegionalSupport { regions: minimum(regions), majority: within },

@@ -1,7 +1,7 @@
 import ./attendance { Proxy, ProxyRules }
 import ./ballots { Ballot }
 import ./casting { CastingVote, Side }
-import ./fixtures { all_chars, majority, needing, seats_from, small_roll, with_regions }
+import ./fixtures { all_chars, majority, needing, seats_from, small_roll, with_regional_test }
 import ./rolls { Entry }
 import ./rulings { Papers, rule }
 import ./seats { Vote }
@@ -21,7 +21,7 @@ fn only_ann() -> Papers {
 
 test "a report has the arithmetic, a reversal, what was set aside and the roll call" {
   requirements = Requirements {
-    ..with_regions(
+    ..with_regional_test(
       needing("at least 2/3", quorum: "more than 1/2"),
       "at least 2",
       majority("more than 1/2"),
@@ -223,7 +223,7 @@ fn report_from(requirements: Requirements, letters: Str) -> Text {
 }
 
 test "a carried motion's report has each figure in its own place" {
-  var requirements = with_regions(
+  var requirements = with_regional_test(
     needing("more than 2/5", :present, quorum: "at least 3/4"),
     "more than 1/2",
     majority("at least 3/5", :yes_no_and_abstain),
@@ -263,7 +263,7 @@ fn report_with_empty_region(regions_needed: Str, flo: Vote) -> Text {
   }
 
   half = "more than 1/2"
-  requirements = with_regions(needing(half, quorum: half), regions_needed, majority(half))
+  requirements = with_regional_test(needing(half, quorum: half), regions_needed, majority(half))
   ballots = names.map(member => Ballot { member, vote: if member == "Flo" { flo } else { :yes } })
   ruling = rule(roll, requirements, Papers { present: names, ballots })
   report(
@@ -372,7 +372,7 @@ test "a delegate's pencil agrees with every row" (
 
   share = "more than 2/3"
   text = report_from(
-    with_regions(needing(share, base, quorum: share), share, majority(share, base)),
+    with_regional_test(needing(share, base, quorum: share), share, majority(share, base)),
     all,
   )
   var won = 0
@@ -438,7 +438,8 @@ fn report_with(text: Str, place: Place) -> Text {
 
   entries = [Entry { name: member, region }, Entry { name: chair, region: "South" }]
   roll = Roll.new(entries) catch _ { panic("the roll is valid") }
-  requirements = with_regions(needing("more than 1/2"), "at least 2", majority("more than 1/2"))
+  requirements =
+    with_regional_test(needing("more than 1/2"), "at least 2", majority("more than 1/2"))
   papers = Papers {
     present: [member, chair, stranger],
     proxies: [Proxy { member: giver, holder }],

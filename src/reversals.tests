@@ -1,6 +1,6 @@
 import random
 import ./counts { Majority }
-import ./fixtures { majority, needing, seats_from, with_regions }
+import ./fixtures { majority, needing, seats_from, with_regional_test }
 import ./seats { Base, Tally }
 import ./shares { Minimum, Positive, Share }
 
@@ -79,7 +79,7 @@ fn World.can_reach(edit self, wanted: Bool, options: [Vote?], budget: Int, first
 fn World.reversal(self) -> Reversal? {
   var requirements = Requirements { ..needing("more than 1/2"), majority: @overall }
   if @regions_needed is some(regions) {
-    requirements = with_regions(requirements, "{regions}", @within)
+    requirements = with_regional_test(requirements, "{regions}", @within)
   }
 
   Reversal.find(requirements, @seats, @region_count)

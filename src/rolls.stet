@@ -106,7 +106,7 @@ spec fn are_all_listed(entries: [Entry], regions: [Text]) -> Bool {
 }
 
 // Whether the roll has just these regions, in this order and spelling.
-spec fn has_regions(roll: Roll, regions: [Text]) -> Bool {
+spec fn has_listed_regions(roll: Roll, regions: [Text]) -> Bool {
   roll.regions.size == regions.size
     and every at, region in roll.regions { region == unicode.trim(regions[at]) }
 }
@@ -143,14 +143,14 @@ pub fn Roll.new(entries: [Entry]) -> Roll fails RollError {
 pub fn Roll.with_regions(entries: [Entry], regions: [Text]) -> Roll fails RollError | RegionError {
   claim succeeds
     == (is_sound_list(regions) and are_sound(entries) and are_all_listed(entries, regions))
-  claim if succeeds { has_regions(result, regions) }
+  claim if succeeds { has_listed_regions(result, regions) }
   claim if succeeds {
     has_members(result, entries) and groups_by_region(result, entries)
   }
 
   var roll = Roll {}
   for at, region in regions {
-    invariant roll.members.is_empty() and has_regions(roll, regions[..at])
+    invariant roll.members.is_empty() and has_listed_regions(roll, regions[..at])
     invariant is_sound_list(regions[..at])
 
     name = unicode.trim(region)
@@ -159,7 +159,7 @@ pub fn Roll.with_regions(entries: [Entry], regions: [Text]) -> Roll fails RollEr
   }
 
   for at, entry in entries {
-    invariant has_regions(roll, regions) and has_members(roll, entries[..at])
+    invariant has_listed_regions(roll, regions) and has_members(roll, entries[..at])
     invariant are_sound(entries[..at])
 
     roll.enroll(entry)

@@ -1,6 +1,6 @@
 import random
 import ./attendance { ProxyRules }
-import ./fixtures { Glyph, any_spelling, majority, needing, small_roll, with_regions }
+import ./fixtures { Glyph, any_spelling, majority, needing, small_roll, with_regional_test }
 import ./rolls { Entry }
 import ./seats { Tally }
 
@@ -55,7 +55,8 @@ test "strangers and repeated names don't make a quorum" {
 
 test "regions with no members at all still get a ruling" {
   roll = Roll.with_regions([], ["North", "South"])
-  requirements = with_regions(needing("more than 1/2"), "at least 1/2", majority("at least 1/2"))
+  requirements =
+    with_regional_test(needing("more than 1/2"), "at least 1/2", majority("at least 1/2"))
   ruling = rule(roll, requirements, papers())
   expect ruling.count.verdict == :without_quorum and ruling.reversal is none
   expect ruling.count.regional?.regions.size == 2

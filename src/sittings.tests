@@ -1,5 +1,5 @@
 import ./attendance { ProxyRules }
-import ./fixtures { majority, needing, with_regions }
+import ./fixtures { majority, needing, with_regional_test }
 import ./reports { report }
 import ./samples { example_sitting }
 import ./seats { Tally }
@@ -29,7 +29,7 @@ fn read_with(old_text: Str, new_text: Str) -> Sitting {
 test "a motion is ruled on under the requirements of its kind" {
   third = copy Sitting.from_json(sample()).motions[2]
   regional =
-    with_regions(needing("more than 1/2"), "at least 1", majority("at least 1/3", :present))
+    with_regional_test(needing("more than 1/2"), "at least 1", majority("at least 1/3", :present))
   expect third.requirements == Requirements { ..regional, proxies: ProxyRules { max_held: 1 } }
   expect third.ruling.count.tally == Tally { yes: 1, silent: 1 }
   expect third.ruling.count.verdict == :carried

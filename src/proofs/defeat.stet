@@ -80,7 +80,7 @@ proof fn regions_survive(
 ) {
   require differs_only_in_votes(seats, other), shows_regions(regional, support, seats, region_count)
   claim if changed_seats(seats, other).size < cost_at(price, regional) {
-    has_regions(support, other, region_count)
+    has_regional_support(support, other, region_count)
   }
 
   turned_regions_cost(support.majority, regional.regions, seats, other, price, region_count)
@@ -103,7 +103,7 @@ pub proof fn no_fewer_defeat(
   if requirements.regional is some(support) and count.regional is some(regional) {
     prove every price: Size {
       if changed_seats(seats, other).size < cost_at(price, regional) {
-        has_regions(support, other, region_count)
+        has_regional_support(support, other, region_count)
       }
     } by {
       regions_survive(support, regional, seats, other, region_count, price)
