@@ -141,15 +141,7 @@ fn regions_table(roll: Roll, majority: Majority, regional: RegionalCount) -> Tex
 }
 
 fn closeness(roll: Roll, requirements: Requirements, ruling: Ruling) -> Text {
-  if ruling.reversal is some(reversal) {
-    words = reversal_words(roll, ruling.seats, reversal)
-    if ruling.casting_vote is none { return words }
-
-    // Changed ballots could make or break a tie, so running them again may give another result.
-    return words
-      + "This starts from the votes as counted, and doesn't ask again whether there's a tie.\n"
-  }
-
+  if ruling.reversal is some(reversal) { return reversal_words(roll, ruling, reversal) }
   if ruling.count.verdict == :failed {
     return "No change of votes would carry it, even if all those present or represented voted yes.\n"
   }
@@ -158,15 +150,23 @@ fn closeness(roll: Roll, requirements: Requirements, ruling: Ruling) -> Text {
   "No change of votes would carry it. A quorum needed {missing} {attendance_words(requirements.quorum.counts_proxies)}.\n"
 }
 
-fn reversal_words(roll: Roll, seats: [Seat], reversal: Reversal) -> Text {
+fn reversal_words(roll: Roll, ruling: Ruling, reversal: Reversal) -> Text {
   recount = reversal.recount
   changes = number_of(reversal.members.size, "vote")
   var tests = "majority {hurdle_words(recount.majority)}"
   if recount.regional is some(regional) { tests += ", regions {hurdle_words(regional.support)}" }
 
+  // Changed ballots could make or break a tie, so running them again may give another result.
+  caveat = if ruling.casting_vote is none {
+    ""
+  } else {
+    "This starts from the votes as counted, and doesn't ask again whether there's a tie.\n"
+  }
+
   "It would have {recount.verdict.name} with {changes} changed to {reversal.vote.name}, and no fewer. For example:\n"
-    + indented(reversal.members.map(member => member_row(roll, member, seats[member])))
+    + indented(reversal.members.map(member => member_row(roll, member, ruling.seats[member])))
     + "That would make it {recount.tally.yes} yes to {recount.tally.no} no: {tests}.\n"
+    + caveat
 }
 
 // Unlike `with_noun`, this puts no commas in the number, so that it matches the tables.
