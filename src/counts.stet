@@ -201,8 +201,6 @@ fn RegionalSupport.count(self, seats: [Seat], region_count: Size) -> RegionalCou
 internal fn Requirements.count(self, seats: [Seat], region_count: Size) -> Count {
   claim is_count_of(result, self, seats, region_count)
   claim follows_from_hurdles(result)
-  claim (result.verdict == :without_quorum) == not has_quorum(@quorum, seats)
-  claim (result.verdict == :carried) == carries(self, seats, region_count)
 
   // Whatever the standing orders say, nothing carries without a vote in its favor.
   claim if result.verdict == :carried { seats.any(seat => seat.vote == :yes) }

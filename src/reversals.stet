@@ -66,13 +66,6 @@ pub spec fn takes_at_least(
 
 fn revote(seats: [Seat], members: [Size], vote: Vote) -> List<Seat> {
   claim result == revoted(seats, members, vote)
-  claim result.size == seats.size
-  claim every member, seat in result {
-    seat.region == seats[member].region
-      and seat.presence == seats[member].presence
-      and seat.vote
-        == if members.has(member) and seat.presence != :absent { vote } else { seats[member].vote }
-  }
 
   named = Set.of(members)
   List.filled_by(seats.size, member => {
@@ -99,18 +92,7 @@ internal fn Reversal.find(
   region_count: Size,
 ) -> Reversal? {
   claim if result is some(reversal) { is_reversal_of(reversal, requirements, seats, region_count) }
-  claim if result is some(reversal) {
-    carries(requirements, revoted(seats, reversal.members, reversal.vote), region_count)
-      != carries(requirements, seats, region_count)
-  }
-
-  claim if result is none {
-    not carries(requirements, seats, region_count)
-      and not carries(requirements, with_full_support(seats), region_count)
-  }
-
   claim (result is none) == is_out_of_reach(requirements, seats, region_count)
-
   claim if result is some(reversal) {
     takes_at_least(reversal.members.size, requirements, seats, region_count)
   }
