@@ -46,6 +46,25 @@ pub spec fn held_by(presences: [Presence], holder: Int) -> Int {
   presences.count(presence => presence is :by_proxy(each) and each == holder)
 }
 
+// Whether the member and the holder are from the same region, or needn't be.
+pub spec fn regions_allow(roll: Roll, rules: ProxyRules, member: Int, holder: Int) -> Bool {
+  not rules.same_region_only or roll.members[member].region == roll.members[holder].region
+}
+
+// A proxy is proper if its holder is there in person, and the regions allow it. Such a proxy leaves
+// its member absent only if the holder is at the limit.
+pub spec fn fails_only_at_limit(
+  proxy: Proxy,
+  roll: Roll,
+  rules: ProxyRules,
+  presences: [Presence],
+) -> Bool {
+  member = roll.find(proxy.member) else return true
+  holder = roll.find(proxy.holder) else return true
+  is_proper = presences[holder] == :in_person and regions_allow(roll, rules, member, holder)
+  not is_proper or presences[member] != :absent or held_by(presences, holder) >= rules.max_held
+}
+
 // Why a proxy is void, given who is already present or represented, or none if it stands.
 spec fn fault_of(
   proxy: Proxy,
@@ -59,10 +78,7 @@ spec fn fault_of(
   if presences.get(member) == :in_person { return :member_present }
   if presences.get(member) != :absent { return :already_represented }
   if presences.get(holder) != :in_person { return :holder_absent }
-  if rules.same_region_only and roll.members[member].region != roll.members[holder].region {
-    return :other_region
-  }
-
+  if not regions_allow(roll, rules, member, holder) { return :other_region }
   if held_by(presences, holder) >= rules.max_held { :holder_full } else { none }
 }
 
@@ -124,24 +140,12 @@ pub fn Attendance.of(
     if presence is :by_proxy(holder) {
       gave_proxy(roll, proxies, member, holder)
         and is_marked_present(roll, present, holder)
-        and (not rules.same_region_only
-          or roll.members[member].region == roll.members[holder].region)
+        and regions_allow(roll, rules, member, holder)
     }
   }
 
   claim every holder in 0..roll.members.size { held_by(result.presences, holder) <= rules.max_held }
-
-  // A proper proxy leaves its member without a vote only if the holder is at the limit.
-  claim every proxy in proxies {
-    if roll.find(proxy.member) is some(member)
-        and roll.find(proxy.holder) is some(holder)
-        and result.presences[member] == :absent
-        and result.presences[holder] == :in_person
-        and (not rules.same_region_only
-          or roll.members[member].region == roll.members[holder].region) {
-      held_by(result.presences, holder) >= rules.max_held
-    }
-  }
+  claim every proxy in proxies { fails_only_at_limit(proxy, roll, rules, result.presences) }
 
   claim result.presences == presences_after(proxies, roll, rules, present)
   claim result.void_proxies == voided(proxies, roll, rules, present)

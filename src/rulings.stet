@@ -1,13 +1,14 @@
 // The library's main call, `rule`, which takes a motion from its paperwork to its ruling.
 import ./attendance {
-  Attendance, Proxy, VoidProxy, gave_proxy, is_marked_present, presences_after, voided,
+  Attendance, Proxy, VoidProxy, fails_only_at_limit, gave_proxy, held_by, is_marked_present,
+  presences_after, regions_allow, voided,
 }
 import ./ballots { Ballot, Poll, RejectedBallot, chose, uncounted }
 import ./casting { CastingOutcome, CastingVote, before_casting, cast, is_outcome_of }
 import ./counts { Count, Requirements, carries, follows_from_hurdles, has_quorum, is_count_of }
 import ./reversals { Reversal, is_out_of_reach, is_reversal_of, takes_at_least }
 import ./rolls { Roll }
-import ./seats { Seat, Stance, Vote }
+import ./seats { Seat, Stance, Vote, presences_in }
 
 // What the organizers recorded for one motion. None of it has been validated.
 pub data Papers {
@@ -30,10 +31,6 @@ pub data Ruling {
   casting_vote: CastingOutcome? = none,
 }
 
-pub spec fn proxies_held(seats: [Seat], holder: Int) -> Int {
-  seats.count(seat => seat.presence is :by_proxy(each) and each == holder)
-}
-
 // Whatever is invalid in the papers is set aside and listed, so this always gives a ruling.
 pub fn rule(roll: Roll, requirements: Requirements, papers: Papers) -> Ruling {
   // Each member has one seat, and so one vote at most.
@@ -53,29 +50,21 @@ pub fn rule(roll: Roll, requirements: Requirements, papers: Papers) -> Ruling {
     if seat.presence is :by_proxy(holder) {
       gave_proxy(roll, papers.proxies, member, holder)
         and is_marked_present(roll, papers.present, holder)
-        and (not requirements.proxies.same_region_only
-          or seat.region == roll.members[holder].region)
+        and regions_allow(roll, requirements.proxies, member, holder)
     }
   }
 
+  spec presences = presences_in(result.seats)
   claim every holder in 0..roll.members.size {
-    proxies_held(result.seats, holder) <= requirements.proxies.max_held
+    held_by(presences, holder) <= requirements.proxies.max_held
   }
 
   claim every proxy in papers.proxies {
-    if roll.find(proxy.member) is some(member)
-        and roll.find(proxy.holder) is some(holder)
-        and result.seats[member].presence == :absent
-        and result.seats[holder].presence == :in_person
-        and (not requirements.proxies.same_region_only
-          or roll.members[member].region == roll.members[holder].region) {
-      proxies_held(result.seats, holder) >= requirements.proxies.max_held
-    }
+    fails_only_at_limit(proxy, roll, requirements.proxies, presences)
   }
 
   // The first usable proxy stands, and each of the others is listed with the reason that it's void.
-  claim result.seats.map(seat => seat.presence)
-    == presences_after(papers.proxies, roll, requirements.proxies, papers.present)
+  claim presences == presences_after(papers.proxies, roll, requirements.proxies, papers.present)
   claim result.void_proxies == voided(papers.proxies, roll, requirements.proxies, papers.present)
   claim result.seats.count(seat => seat.presence is :by_proxy(_)) + result.void_proxies.size
     == papers.proxies.size
@@ -118,12 +107,13 @@ pub fn rule(roll: Roll, requirements: Requirements, papers: Papers) -> Ruling {
     }
   }
 
-  // The verdict is the one that those seats call for.
+  // The verdict is the one that those seats call for. `is_count_of` has these two as well, but they
+  // are the library's main promise, so they're stated where its callers look.
   claim (result.count.verdict == :without_quorum)
     == not has_quorum(requirements.quorum, result.seats)
   claim (result.count.verdict == :carried) == carries(requirements, result.seats, roll.regions.size)
 
-  // So is each figure of the arithmetic, and the figures lead to that verdict.
+  // Each figure of the arithmetic is right too, and the figures lead to that verdict.
   claim is_count_of(result.count, requirements, result.seats, roll.regions.size)
   claim follows_from_hurdles(result.count)
 

@@ -9,6 +9,8 @@ pub type Presence = in_person | by_proxy(holder: Size) | absent
 pub data Seat { region: Size, presence: Presence, vote: Vote? = none }
   where presence != :absent or vote is none
 
+pub spec fn presences_in(seats: [Seat]) -> [Presence] { seats.map(seat => seat.presence) }
+
 // A silent member was there, in person or by proxy, but has no valid ballot.
 pub type Stance = yes | no | abstain | silent | absent
 

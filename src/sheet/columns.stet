@@ -1,11 +1,11 @@
 // Rules on a motion's column, by way of the papers that its marks stand for.
-import ../attendance { Proxy }
-import ../ballots { Ballot }
+import ../attendance { Proxy, fails_only_at_limit }
+import ../ballots { Ballot, speaks_for }
 import ../casting { CastingVote, Side, before_casting }
 import ../counts { Requirements }
 import ../rolls { Roll }
-import ../rulings { Papers, Ruling, proxies_held, rule }
-import ../seats { Seat, Vote }
+import ../rulings { Papers, Ruling, rule }
+import ../seats { Seat, Vote, presences_in }
 import ./marks { Mark }
 
 // Whether a member's seat is what their mark says, before any casting vote, unless their proxy was
@@ -37,16 +37,10 @@ pub fn rule_on_marks(
     if roll.find(roll.members[at].name) returns _ { follows(seat, marks[at], holders[at], roll) }
   }
 
-  // A proper proxy is set aside only if its holder is at the limit.
   claim every at, mark in marks {
-    if roll.find(roll.members[at].name) returns _
-        and mark is :by_proxy(_)
-        and result.seats[at].presence == :absent
-        and roll.find(holders[at]) is some(holder)
-        and result.seats[holder].presence == :in_person
-        and (not requirements.proxies.same_region_only
-          or roll.members[at].region == roll.members[holder].region) {
-      proxies_held(result.seats, holder) >= requirements.proxies.max_held
+    if roll.find(roll.members[at].name) returns _ and mark is :by_proxy(_) {
+      proxy = Proxy { member: roll.members[at].name, holder: holders[at] }
+      fails_only_at_limit(proxy, roll, requirements.proxies, presences_in(result.seats))
     }
   }
 
@@ -65,7 +59,17 @@ pub fn rule_on_marks(
     }
   }
 
-  rule(roll, requirements, papers_of(roll, marks, holders))
+  papers = papers_of(roll, marks, holders)
+  ruling = rule(roll, requirements, papers)
+
+  // Each ballot is from whoever may cast it, unless the member's proxy was set aside.
+  prove every ballot in papers.ballots {
+    if roll.find(ballot.member) is some(at) and ruling.seats[at].presence != :absent {
+      speaks_for(ballot, at, ruling.seats[at].presence, roll)
+    }
+  }
+
+  ruling
 }
 
 spec fn vote_in(mark: Mark) -> Vote? {
