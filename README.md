@@ -1,16 +1,43 @@
 # Did the Motion Carry
 
-Rules on a youth parliament's votes under its standing orders. From the roll, attendance, proxies and ballots, it declares each motion **carried**, **failed** or **without quorum**. It shows the arithmetic, the fewest vote changes that would reverse the result, and everything that it set aside, so that delegates can check the ruling for themselves.
+This program rules on a youth parliament's votes under its standing orders. It reads the clerk's spreadsheet, and declares each motion **carried**, **failed** or **without quorum**. So that delegates can check a ruling for themselves, it shows the arithmetic, the fewest vote changes that would reverse the result, and everything that it set aside. It's a Stet library, with a small command that drives it.
 
-It's a Stet library, with a small command that drives it.
+## Ruling on a sheet
 
-## Running it
+You need two files. The first has your [standing orders](#the-standing-orders), and you can start from [examples/orders.json](examples/orders.json). The second is the sheet, saved as "CSV UTF-8", with a row for each member and a column for each motion. This is [examples/sheet.csv](examples/sheet.csv):
+
+    Name,Region,Proxy,[Notes],Free buses for under-18s (ordinary),Two-year terms (constitutional),Pizza at every sitting (ordinary)
+    Amara,North,,chair,yes,yes,
+    Ben,North,,,no,yes,
+    Chloé,North,,,abstain,yes,
+    Dev,North,Amara,,yes by proxy,yes by proxy,
+    Elif,Coast,,,yes,yes,
+    Finn,Coast,,,no,yes,
+    Grace,Coast,,,present,abstain,
+    Hamza,Islands,,,yes,no,
+    Isla,Islands,,,yes,yes,
+    Jun,Islands,,"ill, sends apologies",absent,,
+
+In this folder, build the command and run it:
 
     stet build -o tmp/carry
-    tmp/carry examples/sitting.json
+    tmp/carry examples/orders.json --sheet examples/sheet.csv --brief
 
-With no file it reads standard input. `--sheet SHEET` takes the members and their votes from [the clerk's spreadsheet](#the-clerks-spreadsheet), and `--brief` leaves out the roll calls, with or without a sheet. It exits with 0 whatever the verdicts are, with 1 for a mistake in the file or the sheet, with 2 for a wrong option or a file or sheet that can't be read, and with 3 if output couldn't be written, or 141 if its reader closed the pipe. One of the example's rulings begins:
+It prints this. Without `--brief`, each ruling also has a roll call.
 
+    CARRIED: Free buses for under-18s (ordinary)
+    5 yes, 2 no, 1 abstained, 1 not voting, 1 absent
+
+    Test      Rule                                            Share             Needed  Had
+    Quorum    more than 1/2 of members in person or by proxy  1/2 of 10 = 5          6    9  met
+    Majority  more than 1/2 of yes and no votes               1/2 of 7 = 3 1/2       4    5  met
+
+    It would have failed with 2 votes changed to no, and no fewer. For example:
+      Amara  North  yes
+      Dev    North  yes  proxy held by Amara
+    That would make it 3 yes to 4 no: majority short by 1 (had 3, needed 4).
+
+    ================================================================================
     FAILED: Two-year terms (constitutional)
     7 yes, 1 no, 1 abstained, 0 not voting, 1 absent
 
@@ -29,28 +56,72 @@ With no file it reads standard input. `--sheet SHEET` takes the members and thei
       Hamza  Islands  no
     That would make it 8 yes to 0 no: majority met (had 8, needed 6), regions met (had 3, needed 3).
 
-## The sitting file
+    ================================================================================
+    NOT YET PUT: Pizza at every sitting (ordinary)
 
-Start from [examples/sitting.json](examples/sitting.json).
+A motion's heading is its title, and then its exact kind from the standing orders in parentheses. Under it, give each member a mark:
 
-| Field | What it holds |
+| Mark | What it means for that motion |
 |-|-|
-| `standing_orders` | The requirements for each kind of motion, under a name of your choice |
-| `regions` (optional) | The name of each of the parliament's regions, in the order that reports show them |
-| `roll` | Each member's `name` and `region` |
-| `present` | The names of those who are there in person |
-| `proxies` (optional) | Each proxy's `member` and `holder` |
-| `motions` | Each motion's `title`, `kind` and `ballots`. It may have its own `present` or `proxies`, which replace the sitting's for that motion, and a [`casting_vote`](#the-chairs-casting-vote) |
+| `yes`, `no`, `abstain` | The member was there in person, and voted so. |
+| `present` | They were there in person, and didn't vote. |
+| One of those four, then `by proxy` | The holder under `Proxy` cast that vote for them or, for `present`, none. |
+| `casting yes`, `casting no` | They were there in person as chair, and gave that [casting vote](#the-chairs-casting-vote). |
+| `absent`, or nothing | They were neither there nor represented. |
 
-**List the regions.** Without `regions`, the regions are those that the roll names, so a misspelling such as "Nroth" makes a region of its own and can change a verdict. The list prevents that: the file is refused if a member's region isn't on it. Regions [match as names do](#which-spellings-match). A listed region with no members counts among the regions, and gives no support.
+You can run it between votes, since a motion with nothing but `absent` and empty cells is not yet put. With any other mark it's ruled on, and everybody who isn't marked counts as absent, so **finish a column before you rely on its ruling.**
 
-A ballot has a `member` and a `vote`, which is `yes`, `no` or `abstain`. A proxy's ballot also names the holder, in `cast_by`. A `cast_by` with nothing to see, such as `""`, is the same as none.
+If the sheet has a [mistake](#mistakes-in-a-sheet), no report is printed, and a message names the cell or the row.
+
+## What is proved and what is only tested
+
+**The counting is proved, for every possible vote. Reading your files and printing the report are only tested.**
+
+These are proved:
+- No member or region is on the roll twice, and each member counts in their own region. If you list the regions, a ruling has exactly those. A roll is refused exactly when it or the list has a blank or a repeat, or a member's region isn't listed.
+- Each member is counted once. Their vote is the one on the ballots that they cast in person, or that the holder of their valid proxy cast. None counts if those disagree. A blank `cast_by` is the same as none.
+- Proxies are taken in order. Each stands exactly when its member is neither present nor already represented, its holder is there in person, and the limits on number and region are kept.
+- A casting vote counts exactly when the chair is a member who is there in person and has no ballot counted, and the vote is tied and has its quorum. It then puts its side ahead by one.
+- Every ballot, proxy and casting vote either counts or is set aside with the right reason. A name in the attendance that isn't on the roll is listed too.
+- A motion is without quorum exactly when the quorum is missed. Otherwise it carries exactly when it has its majority and enough regions, compared as exact fractions.
+- Nothing carries without a yes, and where more than half is needed, yes has to outnumber no. A region with no members gives no support.
+- Every count and base is the true one, every number needed is the least that would do, and the verdict follows from them.
+- A reversal, which is the list of vote changes, names only members who were present or represented and didn't already vote that way, once each. Its recount is right, and no fewer changes of any kind to the votes as counted would reverse the verdict. A ruling has no reversal only if the motion couldn't have carried, however those members voted.
+- Once a sheet's marks have been read, each member is counted as their mark says, unless their proxy or casting vote is set aside. If a holder is there in person, and from the right region, a proxy fails only when the holder is at the limit. No vote or proxy in the marks is lost.
+
+That a reversal was found where one is possible, and that its recount gives the opposite verdict, is checked on every call. If either check failed, the call would panic and give no ruling.
+
+These are only tested:
+- The JSON and the sheet are read correctly, so each motion gets its own requirements, attendance and votes, and each mark goes to the right member. The right motions are not yet put, and each mistake is refused with the right message.
+- The right spellings count as one name, or as blank.
+- A motion gets the same report from a sheet as from JSON.
+- The report has each figure and line in its place, and no title, kind, name or cell can forge a line of it. Nor can a cell forge a line of a message.
+- A ruling is always returned, and shows the intended one of several equally small reversals. Reversals are tried on some 80,000 generated parliaments, and the small ones are compared with an exhaustive search.
+
+## Limits
+
+- Nothing notices that a sheet has lost its last rows. It's ruled on as a smaller parliament.
+- A heading like `[[Buses (ordinary)]` is ignored as the clerk's own, with no message.
+- Some [ditto marks](#mistakes-in-a-sheet) join rows unnoticed, so if you type CSV by hand, check the roll call.
+- Two members can't share a name, even in different regions.
+- The blank Braille pattern U+2800 and most control characters make another name.
+- A right-to-left region's row may be shown reordered, as in a browser, with its figures under the wrong headings.
+- A region's name begins its row, so one such as `CARRIED: Terms` can look like a verdict.
+- The library's `report` needs the roll that was ruled on. With another, it may name the wrong members.
+
+## Finer points
+
+[NOTES.md](NOTES.md) has the rules that must always hold, and the rarer cases.
+
+### The standing orders
+
+The JSON's `standing_orders` has the requirements for each kind of motion, under a name of your choice:
 
 | Requirement | What it holds |
 |-|-|
 | `quorum` | A `minimum` of the roll, and whether it `counts_proxies` |
 | `majority` | The `share` of a `base` that must vote yes |
-| `regional` (optional) | A minimum of `regions`, and the `majority` that's needed within each of them |
+| `regional` (optional) | A minimum of `regions`, and the `majority` that's needed within each |
 | `proxies` (optional) | The most that one member may hold, `max_held`, and optionally `same_region_only`. Without this, proxies aren't allowed |
 
 A share is written `"more than 1/2"` or `"at least 2/3"`, and unanimity is `"at least 1/1"`. A minimum is a share, or a number such as `"at least 40"`. The base says what an abstention does:
@@ -62,136 +133,86 @@ A share is written `"more than 1/2"` or `"at least 2/3"`, and unanimity is `"at 
 | `present` | Everybody there in person or by proxy, whether or not they voted |
 | `membership` | Everybody on the roll |
 
-[NOTES.md](NOTES.md) has the finer points, such as which of two proxies stands.
+**List your regions** in the JSON's `regions`. Reports then have them in that order and spelling, even those with no members, and a member of any other region gets the file refused. Without a list, the regions are those that the roll names, so a misspelling such as "Nroth" makes a new one and can change a verdict.
 
-## Which spellings match
+### A sheet's columns
 
-Spellings that match are one member, or one region, wherever they're typed. These don't matter:
-- Case, the spaces around and between words, invisible characters, and whether an accent was typed with its letter or after it.
-- Which of four apostrophes is used: `'` (U+0027), `‘` (U+2018), `’` (U+2019) or `ʼ` (U+02BC).
-- Accents on Greek letters, including the diaeresis, so `Γιώργος` is `ΓΙΩΡΓΟΣ`.
-- The dot on an i. So that Turkish capitals match, i, ı, I and İ are one letter.
+The first heading is `Name`, and the comma, semicolon or tab after it is the separator. `Region`, the motions and an optional `Proxy` follow in any order. A heading in square brackets, like `[Email]`, is your own, and its column is ignored. A row with nothing outside your own columns is skipped, and so is an empty column with no heading.
 
-**Any other difference makes another name.** `Chloe` isn't `Chloé`, and `ONeil` isn't `O'Neil`. Nor do other characters match by looking alike, such as `´` for an apostrophe, or a Latin `A` for a Greek `Α`.
+Motions are reported left to right, and two may share a heading. The rows give the order of the roll and of each motion's proxies. A holder matters only where the mark says `by proxy`.
 
-## The chair's casting vote
+The file may have a byte order mark, and either line ending. Spaces around a cell's text are ignored. Case, spacing and invisible characters don't matter in a mark, or in `Name`, `Region` and `Proxy`.
 
-To record that the chair broke a tie, add this to the motion, or mark the chair `casting yes` or `casting no` in a sheet:
+### Mistakes in a sheet
 
-    "casting_vote": {"chair": "Amara", "vote": "yes"}
+A sheet is refused for any of these. If the mistakes are all in marks, every one is listed, row by row.
+- A heading or a mark is unknown, `Region` is missing, or `Name`, `Region` or `Proxy` is there twice.
+- A column with no heading isn't empty, or a member's row has more or fewer cells than the headings.
+- A member with no holder is marked `by proxy`, or a column has a second casting vote.
+- A name or a region is blank, a member is there twice, a region isn't listed, or the list has a blank or a repeat.
+- The text isn't UTF-8, or its quoting is broken.
+- The JSON also has `roll`, `present`, `proxies` or `motions`.
 
-The name matches as members' names do. A vote other than `yes` or `no` gets the file refused.
+A bare ditto mark, `"`, in each of two rows would make one quoted cell of all that's between them, and members would vanish. So in any column, a quoted cell is refused where it opens if its text has a line break, begins with the separator or a line break, and ends with the separator, ignoring plain spaces at either end. Reword a real note that fits this rule. The rule misses ditto marks in the first column, and those with text beside them, as in `" again`. One that a spreadsheet has saved, as `""""`, is just that character, and doesn't repeat the cell above.
 
-A casting vote that's in order counts as one more yes or no, in the chair's region, and every part of the report includes it. A line after the tally shows it:
+### The chair's casting vote
 
-    CARRIED: Free buses (ordinary)
-    4 yes, 3 no, 0 abstained, 0 not voting, 1 absent
-    Tied at 3 each. Amara gave the casting vote: yes.
+A casting vote is the chair's one vote, so a chair who may need to break a tie casts no ballot of their own. They may still vote for others as a proxy's holder. It counts as one more yes or no in the chair's region, and the report adds a line such as `Tied at 3 each. Amara gave the casting vote: yes.` The usual tests then decide, so a motion that needs two thirds may still fail.
 
-The usual tests then decide, so a motion that needs two thirds may still fail.
+One that isn't in order is listed last under "Set aside", with the first of these reasons that fits:
+1. The chair isn't on the roll.
+2. The chair isn't present in person.
+3. The motion has no quorum.
+4. The vote wasn't tied. Only the yes and no votes that are counted matter, and none each is a tie.
+5. The chair has already voted, even if only to abstain.
 
-A casting vote that isn't in order is listed last under "Set aside", as `casting vote of Amara (yes)`, with the first of these reasons that fits:
+A reversal starts from the votes as counted, and doesn't ask again whether there's a tie. So if a motion has a casting vote, even one that was set aside, running it again with changed ballots may give another result. The reversal's last line warns of this.
 
-| Reason | When |
+### Which spellings match
+
+Spellings that match are one member, or one region, wherever they're typed.
+- Case, spacing around and between words, and invisible characters don't matter. Nor does whether an accent was typed with its letter or after it.
+- The apostrophes `'` (U+0027), `‘` (U+2018), `’` (U+2019) and `ʼ` (U+02BC) are the same.
+- Accents on Greek letters, including the diaeresis, are ignored, so `Γιώργος` is `ΓΙΩΡΓΟΣ`.
+- So that Turkish capitals match, i, ı, I and İ are one letter.
+
+Any other difference makes another name. `Chloe` isn't `Chloé`, `ONeil` isn't `O'Neil`, and a Latin `A` isn't a Greek `Α`.
+
+### A sitting as JSON
+
+Without `--sheet`, the JSON holds the whole sitting, as [examples/sitting.json](examples/sitting.json) does:
+
+    tmp/carry examples/sitting.json
+
+It has these fields beside `standing_orders` and any `regions`:
+
+| Field | What it holds |
 |-|-|
-| `the chair isn't on the roll` | The name matches no member's |
-| `the chair isn't present in person` | They're absent, or only represented by a proxy |
-| `the motion has no quorum` | The quorum is missed |
-| `the vote wasn't tied` | Without it, the yes and no votes that are counted differ. None each is a tie |
-| `the chair has already voted` | Their own ballot is counted, even if it's an abstention |
+| `roll` | Each member's `name` and `region` |
+| `present` | The names of those who are there in person |
+| `proxies` (optional) | Each proxy's `member` and `holder` |
+| `motions` | Each motion's `title`, `kind` and `ballots` |
 
-Changing ballots can make or break a tie, so running the motion again may give another result than its reversal says. If a motion has a casting vote, whether counted or set aside, any reversal therefore ends with this line:
+A ballot has a `member` and a `vote`, which is `yes`, `no` or `abstain`. A proxy's ballot also names the holder, in `cast_by`. A motion may have its own `present` or `proxies`, which replace the sitting's for that motion. It may also have a `casting_vote`, such as `{"chair": "Amara", "vote": "yes"}`, whose vote has to be `yes` or `no`.
 
-    This starts from the votes as counted, and doesn't ask again whether there's a tie.
+### Input and exit codes
 
-**A casting vote is the chair's one vote,** since no member has two. So a chair who may need to break a tie casts no ballot of their own. They may still vote for others as a proxy's holder.
+If you name no JSON file, the command reads it from standard input. It exits with 0 whatever the verdicts are, with 1 for a mistake in the JSON or the sheet, and with 2 for a wrong option or a file that can't be read. If output couldn't be written it exits with 3, or with 141 if its reader closed the pipe.
 
-## The clerk's spreadsheet
+### The library
 
-    tmp/carry examples/orders.json --sheet examples/sheet.csv
+Add it to a Stet project with `stet add DIR youth/carry`, where DIR is this folder and the scope is your choice, and then write `import youth/carry`. [carry.stet](carry.stet) lists what you get, and [examples/demo.stet](examples/demo.stet) is a whole program.
 
-With `--sheet`, the JSON holds only `standing_orders` and any `regions`, as [examples/orders.json](examples/orders.json) does. The sheet has a row for each member, in the roll's order, and a column for each motion. This is [examples/sheet.csv](examples/sheet.csv):
+- `Roll.with_regions(entries, regions)` builds a roll, and fails with a `RollError` or a `RegionError` for what the command would refuse. `Roll.new(entries)` takes no list, so there a misspelling makes a region.
+- `rule(roll, requirements, papers)` returns a `Ruling`, with the verdict, the arithmetic, each member's vote and the reversal as plain data. If the `Papers` have a `casting_vote`, the ruling's is `:counted(chair, vote, tied_at)`, where `chair` is a position on the roll, or `:set_aside(casting_vote, fault)`. One that counted is also in the chair's seat and in the count.
+- `Sitting.from_json` reads a sitting and rules on it, and `report` writes a motion's ruling as text.
+- `SheetSitting.from_csv(orders, sheet)` does the same for a sheet. Each motion is `:ruled` or `:not_yet_put`, and `report_sheet_motion` writes either. A mistake in the sheet is a `SheetError`, whose `mistakes` count rows and columns from 0. One in the JSON is a `json.Error`, `ExtraFields` or a `RegionError`.
 
-    Name,Region,Proxy,[Notes],Free buses for under-18s (ordinary),Two-year terms (constitutional),Pizza at every sitting (ordinary)
-    Amara,North,,chair,yes,yes,
-    Ben,North,,,no,yes,
-    Chloé,North,,,abstain,yes,
-    Dev,North,Amara,,yes by proxy,yes by proxy,
-    Elif,Coast,,,yes,yes,
-    Finn,Coast,,,no,yes,
-    Grace,Coast,,,present,abstain,
-    Hamza,Islands,,,yes,no,
-    Isla,Islands,,,yes,yes,
-    Jun,Islands,,"ill, sends apologies",absent,,
+### How long it takes
 
-Save it as "CSV UTF-8". It may have a byte order mark, and either line ending. The first heading is `Name`, and the comma, semicolon or tab after it is the separator. Spaces around a cell's text are ignored. The other columns come in any order:
+In three regions, a sheet of 380 members and 10 motions takes about 0.01 seconds, and one of 20,000 members and 50 motions about 1.5. A motion with a million members in 50 regions takes two or three seconds.
 
-| Heading | What's under it |
-|-|-|
-| `Region` | The member's region |
-| `Proxy` (optional) | The holder whom the member named. It matters only where the mark says `by proxy` |
-| A motion's title, then its exact kind in parentheses | Each member's mark. Motions are reported left to right, and two may share a heading |
-| Your own, in square brackets, like `[Email]` | Anything. It's ignored |
-
-A row with nothing outside your own columns is skipped, and so is an empty column with no heading.
-
-| Mark | For that motion, the member |
-|-|-|
-| `yes`, `no`, `abstain` | Was there in person, and voted so |
-| `present` | Was there in person, and didn't vote |
-| One of those four, then `by proxy` | Wasn't there, but gave their holder a proxy. The holder cast that vote or, for `present`, none |
-| `casting yes`, `casting no` | Was there in person, as chair, and gave that [casting vote](#the-chairs-casting-vote) |
-| `absent`, or nothing | Was neither there nor represented |
-
-Case, spacing and invisible characters don't matter in a mark, or in the headings `Name`, `Region` and `Proxy`.
-
-A motion gets the report that it would get from JSON. Its proxies are checked in the order of the rows, so if a holder has left or has too many, the proxy and its ballot are set aside, and the motion is still ruled on.
-
-You can run it between votes. A motion with nothing under its heading but `absent` and empty cells gets no ruling, and just this line:
-
-    NOT YET PUT: Pizza at every sitting (ordinary)
-
-**Finish a column before you rely on its ruling.** With any other mark in it, a motion is ruled on as it stands, and everybody who isn't marked yet counts as absent.
-
-These mistakes exit with 1, and no report is printed:
-- Any other heading or mark, a missing `Region` column, or `Name`, `Region` or `Proxy` twice.
-- Anything in a column that has no heading.
-- `by proxy` for a member with no holder.
-- Any casting vote after the first in a column.
-- A blank name or region, a member who is there twice, a region that isn't among the JSON's `regions`, or a blank or a repeat in that list.
-- Broken quoting, including [ditto marks](#ditto-marks), or a member's row with more or fewer cells than the headings.
-- Text that isn't UTF-8.
-- JSON that also has `roll`, `present`, `proxies` or `motions`.
-
-A message names any cell or row at fault as your spreadsheet does. If the mistakes are all in marks, every one is listed, row by row:
-
-    carry: E2: "yse" isn't a mark. Write yes, no, abstain or present, with or without "by proxy", or absent. For a casting vote, write casting yes or casting no
-    carry: F9: "no by proxy" needs a holder, but the member has none under Proxy
-
-### Ditto marks
-
-A bare `"` in each of two rows would make one quoted cell of all that's between them, and members would vanish. So in any column, even your own, a quoted cell is broken quoting if its text does all of these, ignoring plain spaces at either end:
-- It has a line break.
-- It begins with the sheet's separator or a line break.
-- It ends with the separator.
-
-The message names the cell where the quote opens. Other cells of several lines are read as usual. So is a ditto mark that's properly quoted, `""""`, as a spreadsheet saves it. That's just the character `"`, and doesn't repeat the cell above.
-
-**The rule can't know what was meant.** It refuses a real note that fits it, so reword that. And it misses ditto marks that have other text beside them, as in `" again`, or that are in the sheet's first column. Those can still join rows with no message, so if you type a sheet by hand, check the roll call.
-
-## The library
-
-Add it to a Stet project with `stet add DIR youth/carry`, where DIR is this folder and the scope is your choice, and then write `import youth/carry`. [carry.stet](carry.stet) lists what you get.
-
-`rule(roll, requirements, papers)` returns a `Ruling`, with the verdict, the arithmetic, each member's vote and the reversal as plain data. [examples/demo.stet](examples/demo.stet) is a whole program that calls it. `Sitting.from_json` reads the file above, and `report` writes a ruling as text.
-
-To give a casting vote, put `casting_vote: CastingVote { chair: "Amara", vote: :yes }` in the `Papers`. The ruling's `casting_vote` is then `:counted(chair, vote, tied_at)`, where `chair` is a position on the roll, or `:set_aside(casting_vote, fault)`. One that counted is also in the chair's seat and in the count.
-
-Build the roll with `Roll.with_regions(entries, regions)`, which refuses what the file would. It and `Sitting.from_json` fail with a `RegionError` for a blank or a repeat in the list, or a member whose region isn't listed. `Roll.new(entries)` takes no list, so there a misspelling makes a region.
-
-`SheetSitting.from_csv(orders, sheet)` takes the bytes of the JSON and of a sheet. It returns the `roll` and the `motions`, each of which is `:ruled` or `:not_yet_put`, and `report_sheet_motion` writes either as text. For a mistake in the sheet it fails with a `SheetError`, whose `mistakes` each have a `row`, any `column` and the `problem`. Those count from 0, so A1 is row 0, column 0. For one in the JSON it fails with a `json.Error`, `ExtraFields` or a `RegionError`.
-
-A sheet of 380 members and 10 motions takes about 0.01 seconds, and one of 20,000 members and 50 motions about 1.5, both in three regions. A motion with a million members in 50 regions takes two or three seconds. The search for a failed motion's reversal grows with about the cube of the number of regions, and is slowest when many members abstain. These are the slowest cases that have been tried, and worse ones may exist:
+Parliaments with many hundreds of regions are outside our use. The search for a failed motion's reversal grows with about the cube of their number, and is slowest when many members abstain. With 4,000 regions it has taken about 100 seconds. These are the slowest smaller cases that have been tried, and worse ones may exist:
 
 | Regions | Members | Time | Memory |
 |-|-|-|-|
@@ -199,48 +220,3 @@ A sheet of 380 members and 10 motions takes about 0.01 seconds, and one of 20,00
 | 650 | 5,900 | 2.5 s | 120 MB |
 | 650 | 86,000 | 33 s | 860 MB |
 | 2,000 | 20,000 | 21 s | 710 MB |
-
-With 4,000 regions it has taken about 100 seconds.
-
-## How sure it is
-
-**Proved,** for every roll that's built:
-- Each member is in the region that their entry names. No member or region is there twice.
-- With a list of regions, the regions are exactly those listed, in its order and spelling. Without one, every region has members.
-- A roll is refused exactly when a name or a region is blank, a member is there twice, or the list of regions repeats one or lacks a member's.
-
-**Proved,** for every ruling that `rule` returns, even if some regions have no members:
-- Each member is counted exactly once, and so has one vote at most.
-- A member's vote is the one on their ballots, and none counts if those disagree. Only ballots from the member, when present, or from the holder of their valid proxy are looked at. The only other vote that a member can have is a casting vote, which never replaces a ballot that's counted.
-- A ballot whose `cast_by` is blank is counted, or set aside and listed, just as one with none is.
-- A casting vote counts exactly when the chair is on the roll, is present in person and has no ballot counted, and the vote is tied and has its quorum. It's then the chair's vote, and puts its side ahead by one. Any other is listed as set aside, with the first reason that fits, and changes no vote.
-- A proxy stands only if the member named that holder and isn't present, the holder is present in person, and the limits on number and region are kept. Proxies are taken in the order of their list, and each that meets those conditions stands, unless the member already has one that does.
-- Every ballot is either counted or set aside, and every proxy either stands or is listed as void, with the right reason. Every name in the attendance that isn't on the roll is listed.
-- The verdict is "without quorum" exactly when the quorum is missed, however the votes went.
-- Otherwise the motion carries exactly when it has its majority and enough regions. Each is compared as an exact fraction of the base that the standing orders name.
-- Nothing carries without a yes. Where the majority's share is more than half, nothing carries unless yes outnumbers no, counting any casting vote.
-- The arithmetic is right. For the quorum, the majority, each region and the number of regions, the count and the base are the true ones, and the number needed is the least that would do. The verdict follows from those figures.
-- A region with no members never gives its support. It has no votes, and needs 1.
-- A reversal, the list of vote changes that would reverse the verdict, names each member once. It names only members who were present or represented and didn't already vote that way. Its recount is the count of the votes with just those changes.
-- No fewer changes to the votes as counted would reverse the verdict, with any number of regions. That covers every change by those present or represented: to yes, to no, to abstaining or to not voting.
-- A ruling has no reversal only if the motion wouldn't carry however those present or represented voted.
-
-What's proved of a reversal doesn't ask again whether there's a tie. So if a motion has a casting vote, even one that was set aside, running it again with changed ballots may give another result than the reversal says.
-
-**Proved,** for a sheet's motion, once its marks and holders have been read from their cells:
-- A member marked `yes`, `no`, `abstain` or `present` is counted as there in person, with the vote in their mark. One marked `absent`, or not at all, is absent.
-- A member marked `by proxy` is either represented by their own holder, with the vote in their mark, or is absent. If the holder is there in person, and from the same region where that's required, the member is absent only if the holder is at the limit.
-- A member with a casting mark is there in person, and has no other vote. The ruling has a casting vote, counted or set aside, exactly when one is marked, and it's that member's, for that side.
-- Casting votes apart, the votes counted and the ballots set aside add up to the votes in the marks. The proxies that stand and those listed as void add up to the `by proxy` marks.
-
-**Checked on every call:** that the search found a reversal where one is possible, and that its recount gives the opposite verdict. If not, the call panics and gives no ruling.
-
-**Only tested:**
-- That a ruling is always returned, and so that those checks never fail. Reversals are tried on some 80,000 generated parliaments, with members in up to 60 regions, and some with empty regions too. Those with members in up to eight are also compared with an exhaustive search.
-- Which of several equally small reversals is shown.
-- Which spellings count as one name, or as blank. To the proofs, two spellings that don't match, such as Chloe and Chloé, are two members or two regions.
-- Reading the file, including its shares, its casting votes, its list of regions, and which requirements, attendance and proxies apply to each motion. Which mistake a refusal names, and its wording.
-- Reading a sheet: its CSV and headings, what each mark's words mean, which member and motion each cell belongs to, which requirements apply to each motion, which motions aren't yet put, and what's refused and at which cell.
-- That a sheet's motion gets the same report as it does from JSON, with its proxies in the order of the rows. Generated sittings are written both ways, and their reports compared.
-- That no cell can forge a line of a report or a message.
-- The report and the command. The proofs stop at the `Ruling`, so printing each figure in its place, each casting vote and the line about what a reversal starts from is only tested. So is the rule that no title, kind or name can forge a line, which is tried with every Unicode character.
