@@ -38,18 +38,16 @@ fn main() -> u8 {
 
 // Reads the sitting that the options name, and returns a report for each of its motions.
 fn reports_for(options: Options) -> List<Text> {
+  input = io.reader_or_stdin(options.file?.path())
   has_roll_call = not options.brief
   if options.sheet is some(sheet) {
-    sitting = SheetSitting.from_csv(read_all(options.file), read_all(sheet))
+    sitting = SheetSitting.from_csv(input.read_all(), io.reader(sheet.path()).read_all())
     sitting.motions.map(motion => report_sheet_motion(sitting.roll, motion, has_roll_call))
   } else {
-    sitting = Sitting.from_json(read_all(options.file))
+    sitting = Sitting.from_json(input.read_all())
     sitting.motions.map(motion => report(sitting.roll, motion, has_roll_call))
   }
 }
-
-// Reads standard input if there's no file.
-fn read_all(file: cli.File?) -> List<u8> { io.reader_or_stdin(file?.path()).read_all() }
 
 fn print_reports(reports: [Text]) -> u8 {
   io.with_stdout(add => add(reports.join("\n{"=".repeat(80)}\n"))) catch e {
