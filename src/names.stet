@@ -26,10 +26,28 @@ fn plain_spelling(lower: Str) -> Text {
   if lower.is_ascii() { return lower }
 
   // In NFD, each accent is a character of its own, after its letter.
+  text = without_greek_accents(unicode.nfd(lower))
   var plain = ""
-  plain.reserve(lower.size)
-  for char in unicode.nfd(lower).chars { plain.push_char(plain_char(char)) }
-  without_dots_on_i(without_greek_accents(plain))
+  plain.reserve(text.size)
+  for char in text.chars { plain.push_char(plain_char(char)) }
+  without_dots_on_i(plain)
+}
+
+// Greek leaves out most accents in capitals, so its case can only be ignored if they are too.
+fn without_greek_accents(text: Str) -> Text {
+  var kept = "", base: Char = ' '
+  kept.reserve(text.size)
+  for char in text.chars {
+    is_accent = unicode.category(char) == :nonspacing_mark
+    if not is_accent { base = char }
+    if not (is_accent and is_greek_letter(base)) { kept.push_char(char) }
+  }
+
+  kept
+}
+
+fn is_greek_letter(char: Char) -> Bool {
+  unicode.is_letter(char) and unicode.script(char) == :greek
 }
 
 // The capital of i is İ in Turkish, where I is the capital of ı. A name doesn't say what language
@@ -55,21 +73,4 @@ fn without_dots_on_i(take text: Text) -> Text {
   }
 
   kept
-}
-
-// Greek leaves out most accents in capitals, so its case can only be ignored if they are too.
-fn without_greek_accents(text: Str) -> Text {
-  var kept = "", base: Char = ' '
-  kept.reserve(text.size)
-  for char in text.chars {
-    is_accent = unicode.category(char) == :nonspacing_mark
-    if not is_accent { base = char }
-    if not (is_accent and is_greek_letter(base)) { kept.push_char(char) }
-  }
-
-  kept
-}
-
-fn is_greek_letter(char: Char) -> Bool {
-  unicode.is_letter(char) and unicode.script(char) == :greek
 }
